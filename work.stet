@@ -1,0 +1,11 @@
+// The amounts in which a job's work is declared and reported.
+
+pub type Count = Int where it >= 0
+
+// Items are things with an overhead of their own, such as files. Units are their size, such as
+// bytes.
+pub data Work { items: Count = 0, units: Count = 0 }
+
+pub fn Work.is_empty(self) -> Bool { @items == 0 and @units == 0 }
+
+pub fn Work.fits_in(self, other: Work) -> Bool { @items <= other.items and @units <= other.units }
