@@ -3,6 +3,7 @@
 pub module
 
 import ./progress { Progress }
+import ./stopwatch { Stopwatch }
 import ./work
 
 pub type Weight = progress.Weight
@@ -13,6 +14,20 @@ pub type Work = work.Work
 
 // A weight is the stage's expected share of the job's time, relative to the other stages' weights.
 pub data Stage { name: Text, total: Work, weight: progress.Weight = 1 }
+
+pub type Period = Duration where it > 0s
+
+pub data Options {
+  // How long the job may go without advancing before it's stalled.
+  stall_limit: Period = 30s,
+}
+
+// What can be said about the time left.
+pub type Outlook =
+  | complete
+  | paused
+  | stalled(Duration)  // How long the job has run without advancing.
+  | warming_up
 
 // Why a call was refused. Each case holds the name of the stage.
 pub type Refusal =
@@ -32,9 +47,11 @@ Refusal is Shown {
   }
 }
 
-pub type Job { stages: Map<Text, Progress> }
+// A Job never reads the clock. Each call takes the time, which is usually `Clock.monotonic()`.
+pub type Job { options: Options, stages: Map<Text, Progress>, stopwatch: Stopwatch }
 
-pub fn Job.new(stages: [Stage]) -> Job fails Refusal {
+pub fn Job.new(stages: [Stage], now: MonotonicTime, options: Options = Options {}) -> Job
+    fails Refusal {
   var by_name = Map<Text, Progress>()
   for stage in stages {
     if by_name.has(stage.name) { fail :duplicate_stage(stage.name) }
@@ -42,7 +59,7 @@ pub fn Job.new(stages: [Stage]) -> Job fails Refusal {
     by_name[stage.name] = Progress(stage.weight, stage.total)
   }
 
-  Job { stages: by_name }
+  Job { options, stages: by_name, stopwatch: Stopwatch(now) }
 }
 
 // A stage without items counts as finished, so its units would never be waited for.
@@ -52,19 +69,31 @@ fn check_total(stage: Str, total: Work) fails Refusal {
 
 // Adds the work that a stage has finished since its last report. Units may be reported before the
 // item that they belong to.
-pub fn Job.report(edit self, stage: Str, finished: Work) fails Refusal {
+pub fn Job.report(edit self, stage: Str, finished: Work, now: MonotonicTime) fails Refusal {
   edit found = @stages.get(stage) else fail :unknown_stage(stage)
   if not finished.fits_in(found.left()) { fail :exceeds_total(stage) }
+  if finished.is_empty() { return }
+
   found.advance(finished)
+  @stopwatch.mark_advance(now)
 }
 
 // Replaces a stage's total, which includes the work that's already done.
-pub fn Job.revise(edit self, stage: Str, total: Work) fails Refusal {
+pub fn Job.revise(edit self, stage: Str, total: Work, now: MonotonicTime) fails Refusal {
+  was_complete = @is_complete()
   edit found = @stages.get(stage) else fail :unknown_stage(stage)
   check_total(stage, total)
   if not found.done.fits_in(total) { fail :exceeds_total(stage) }
   found.revise(total)
+
+  // A job that had nothing to do wasn't being slow.
+  if was_complete { @stopwatch.discard_working_time(now) }
 }
+
+// Pausing a job that's paused does nothing, and nor does resuming one that isn't.
+pub fn Job.pause(edit self, now: MonotonicTime) { @stopwatch.set_paused(true, now) }
+
+pub fn Job.resume(edit self, now: MonotonicTime) { @stopwatch.set_paused(false, now) }
 
 // The work that has been reported for a stage, or none if there's no such stage.
 pub fn Job.done(self, stage: Str) -> Work? { @stages.get(stage)?.done }
@@ -73,3 +102,13 @@ pub fn Job.done(self, stage: Str) -> Work? { @stages.get(stage)?.done }
 pub fn Job.total(self, stage: Str) -> Work? { @stages.get(stage)?.total }
 
 pub fn Job.is_complete(self) -> Bool { @stages.all((_, stage) => stage.is_finished()) }
+
+pub fn Job.outlook(self, now: MonotonicTime) -> Outlook {
+  if @is_complete() { return :complete }
+  if @stopwatch.is_paused { return :paused }
+
+  waited = @stopwatch.working_time(now)
+  if waited > @options.stall_limit { return :stalled(waited) }
+
+  :warming_up
+}

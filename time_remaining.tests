@@ -1,57 +1,105 @@
+fn at(offset: Duration) -> MonotonicTime { MonotonicTime.distant_past() + offset }
+
 fn copy_job(items: Int, units: Int) -> Job {
-  Job([Stage { name: "copy", total: Work { items, units } }])
+  Job([Stage { name: "copy", total: Work { items, units } }], at(0s))
 }
 
 test "a job is complete when the items of every stage are done" {
-  var job = Job([
-    Stage { name: "copy", total: Work { items: 2, units: 100 } },
-    Stage { name: "verify", total: Work { items: 1 } },
-  ])
+  var job = Job(
+    [
+      Stage { name: "copy", total: Work { items: 2, units: 100 } },
+      Stage { name: "verify", total: Work { items: 1 } },
+    ],
+    at(0s),
+  )
 
-  job.report("verify", Work { items: 1 })
-  job.report("copy", Work { items: 1, units: 100 })
+  job.report("verify", Work { items: 1 }, at(1s))
+  job.report("copy", Work { items: 1, units: 100 }, at(1s))
   expect not job.is_complete()
-  job.report("copy", Work { items: 1 })
+  job.report("copy", Work { items: 1 }, at(1s))
   expect job.is_complete()
 }
 
 test "a job is complete even if its items were smaller than declared" {
   var job = copy_job(1, 100)
-  job.report("copy", Work { items: 1, units: 60 })
+  job.report("copy", Work { items: 1, units: 60 }, at(1s))
   expect job.is_complete()
 }
 
 test "a job with nothing to do is complete" {
-  expect Job([]).is_complete() and copy_job(0, 0).is_complete()
+  expect Job([], at(0s)).is_complete() and copy_job(0, 0).is_complete()
 }
 
 test "revising a total can reopen a job, or complete it" {
   var job = copy_job(1, 10)
-  job.report("copy", Work { items: 1, units: 10 })
-  job.revise("copy", Work { items: 3, units: 30 })
+  job.report("copy", Work { items: 1, units: 10 }, at(1s))
+  job.revise("copy", Work { items: 3, units: 30 }, at(1s))
   expect not job.is_complete()
   expect job.done("copy") == Work { items: 1, units: 10 }
   expect job.total("copy") == Work { items: 3, units: 30 }
-  job.revise("copy", Work { items: 1, units: 10 })
+  job.revise("copy", Work { items: 1, units: 10 }, at(1s))
   expect job.is_complete()
 }
 
 test "stages need different names, and items for their units" {
   stage = Stage { name: "copy", total: Work { items: 1 } }
-  expect Job([stage, stage]) fails :duplicate_stage("copy")
+  expect Job([stage, stage], at(0s)) fails :duplicate_stage("copy")
   expect copy_job(0, 5) fails :units_without_items("copy")
 }
 
 test "a call that's refused changes nothing" {
   var job = copy_job(2, 10)
-  job.report("copy", Work { units: 5 })
+  job.report("copy", Work { units: 5 }, at(1s))
   before = job
-  expect job.report("cpoy", Work { items: 1 }) fails :unknown_stage("cpoy")
-  expect job.report("copy", Work { items: 3 }) fails :exceeds_total("copy")
-  expect job.report("copy", Work { units: Int.max_value() }) fails :exceeds_total("copy")
-  expect job.revise("cpoy", Work { items: 1 }) fails :unknown_stage("cpoy")
-  expect job.revise("copy", Work { items: 2, units: 4 }) fails :exceeds_total("copy")
-  expect job.revise("copy", Work { units: 10 }) fails :units_without_items("copy")
+  expect job.report("cpoy", Work { items: 1 }, at(1s)) fails :unknown_stage("cpoy")
+  expect job.report("copy", Work { items: 3 }, at(1s)) fails :exceeds_total("copy")
+  expect job.report("copy", Work { units: Int.max_value() }, at(1s)) fails :exceeds_total("copy")
+  expect job.revise("cpoy", Work { items: 1 }, at(1s)) fails :unknown_stage("cpoy")
+  expect job.revise("copy", Work { items: 2, units: 4 }, at(1s)) fails :exceeds_total("copy")
+  expect job.revise("copy", Work { units: 10 }, at(1s)) fails :units_without_items("copy")
   expect job == before
   expect job.done("cpoy") is none and job.total("cpoy") is none
+}
+
+test "a job stalls just after the limit, and recovers when it advances" {
+  var job = copy_job(9, 90)
+  expect job.outlook(at(30s)) == :warming_up
+  expect job.outlook(at(30s + 1us)) == :stalled(30s + 1us)
+  job.report("copy", Work { units: 1 }, at(40s))
+  expect job.outlook(at(70s)) is not :stalled(_)
+  expect job.outlook(at(71s)) == :stalled(31s)
+}
+
+test "empty reports, revisions and needless resumes don't hide a stall" {
+  var job = copy_job(9, 90)
+  job.report("copy", Work {}, at(20s))
+  job.revise("copy", Work { items: 10, units: 100 }, at(25s))
+  job.resume(at(28s))
+  expect job.outlook(at(31s)) == :stalled(31s)
+}
+
+test "only the time outside pauses counts toward a stall" {
+  var job = copy_job(9, 90)
+  job.pause(at(20s))
+  job.pause(at(30m))
+  expect job.outlook(at(40m)) == :paused
+  job.resume(at(1h))
+  expect job.outlook(at(1h + 10s)) == :warming_up
+  expect job.outlook(at(1h + 11s)) == :stalled(31s)
+}
+
+test "a complete job never stalls, and isn't stalled when it's reopened" {
+  var job = copy_job(1, 0)
+  job.report("copy", Work { items: 1 }, at(1s))
+  expect job.outlook(at(1h)) == :complete
+  job.revise("copy", Work { items: 2 }, at(1h))
+  expect job.outlook(at(1h)) == :warming_up
+  expect job.outlook(at(1h + 31s)) == :stalled(31s)
+}
+
+test "a report that arrives out of order counts at the latest time" {
+  var job = copy_job(9, 90)
+  job.report("copy", Work { items: 1 }, at(10s))
+  job.report("copy", Work { items: 1 }, at(5s))
+  expect job.outlook(at(41s)) == :stalled(31s)
 }
