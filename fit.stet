@@ -1,0 +1,132 @@
+// Separates the cost of an item from the cost of a unit, given samples of how long work took.
+//
+// The two costs have to account for all the time that was measured, which leaves one unknown: the
+// share of that time that went to the items' overhead. Samples reveal it only as far as their mixes
+// of items and units differ, so the answer is a range, which is 0 to 1 if they're all alike.
+import ./work { Work }
+
+// Some work, and the time that it took.
+pub data Sample { items: F64 = 0.0, units: F64 = 0.0, seconds: F64 = 0.0 }
+
+pub fn Sample.of(work: Work, elapsed: Duration = 0s) -> Sample {
+  Sample { items: F64(work.items), units: F64(work.units), seconds: elapsed.float_seconds() }
+}
+
+pub fn Sample.plus(self, other: Sample) -> Sample {
+  Sample {
+    items: @items + other.items,
+    units: @units + other.units,
+    seconds: @seconds + other.seconds,
+  }
+}
+
+// Both costs are in seconds.
+pub data Rates { per_item: F64, per_unit: F64 }
+
+pub fn Rates.seconds_for(self, work: Sample) -> F64 {
+  @per_item * work.items + @per_unit * work.units
+}
+
+// The true costs are likely to lie between item_heavy and unit_heavy.
+pub data Fit {
+  item_heavy: Rates,
+  unit_heavy: Rates,
+  // How much the measured time might differ if the same work were done again, as a part of it.
+  noise: F64,
+}
+
+// Keeps exact samples from ruling a cost out altogether, and is far above any rounding error.
+const least_doubt = 1e-9
+
+// Returns none if the samples hold no time. No item's overhead is taken to exceed overhead_limit.
+pub fn fit(samples: [Sample], overhead_limit: F64) -> Fit? {
+  var total = Sample {}
+  for sample in samples { total = total.plus(sample) }
+  if total.seconds == 0.0 { return none }
+
+  Line { slope, slope_doubt, noise } = regress(samples, total)
+  if total.units == 0.0 {
+    rates = Rates { per_item: total.seconds / total.items, per_unit: 0.0 }
+    return Fit { item_heavy: rates, unit_heavy: rates, noise }
+  }
+
+  if total.items == 0.0 {
+    per_unit = total.seconds / total.units
+    return Fit {
+      item_heavy: Rates { per_item: overhead_limit, per_unit },
+      unit_heavy: Rates { per_item: 0.0, per_unit },
+      noise,
+    }
+  }
+
+  largest_share = min(overhead_limit * total.items / total.seconds, 1.0)
+  share = slope.clamp(0.0, largest_share)
+  Fit {
+    item_heavy: split(total, min(share + slope_doubt, largest_share)),
+    unit_heavy: split(total, max(share - slope_doubt, 0.0)),
+    noise,
+  }
+}
+
+fn split(total: Sample, overhead_share: F64) -> Rates {
+  Rates {
+    per_item: overhead_share * total.seconds / total.items,
+    per_unit: (1.0 - overhead_share) * total.seconds / total.units,
+  }
+}
+
+// A sample as a point on a line through the origin, whose slope is the overhead's share.
+data Point {
+  x: F64,     // The sample's part of all the items, less its part of all the units.
+  y: F64,     // Its part of all the time, less its part of all the units.
+  lean: F64,  // From -1 if it's all units to 1 if it's all items, however fast it went.
+  time: F64,  // Its part of all the time.
+}
+
+fn point(sample: Sample, total: Sample) -> Point {
+  time = sample.seconds / total.seconds
+
+  // With only one kind of work, there's no mix to vary.
+  items = if total.items > 0.0 { sample.items / total.items } else { sample.units / total.units }
+  units = if total.units > 0.0 { sample.units / total.units } else { items }
+  Point { x: items - units, y: time - units, lean: (items - units) / (items + units), time }
+}
+
+data Line { slope: F64, slope_doubt: F64, noise: F64 }
+
+// Least squares, with each sample weighted by the inverse of its size. Without those weights, a
+// sample that was merely fast would pass for one with a different mix, and flatten the slope.
+fn regress(samples: [Sample], total: Sample) -> Line {
+  // Two samples fit any two costs exactly, and so say nothing of how far to trust them.
+  if samples.size <= 2 { return Line { slope: 0.5, slope_doubt: 1.0, noise: 0.0 } }
+
+  points = samples.map(sample => point(sample, total))
+  spread = points.sum(p => p.lean * p.x)
+  if spread < least_doubt * least_doubt {
+    return Line { slope: 0.5, slope_doubt: 1.0, noise: noise_around(points, 0.5) }
+  }
+
+  slope = points.sum(p => p.lean * p.y) / spread
+  noise = noise_around(points, slope.clamp(0.0, 1.0))
+  mean_lean = points.sum(p => p.time * p.lean)
+  lean_deviation = points.sum(p => p.time * (p.lean - mean_lean).powi(2)).sqrt()
+  Line {
+    slope,
+    slope_doubt: max(noise, least_doubt) * lean_deviation / spread + least_doubt,
+    noise,
+  }
+}
+
+// A 95% bound on the error in the total time, supposing that a sample's variance grows in
+// proportion to its length.
+fn noise_around(points: [Point], slope: F64) -> F64 {
+  squares = points.sum(p => {
+    error = p.y - slope * p.x
+    length = p.time - error / 2.0  // This is halfway between its real and predicted times.
+    if length > 0.0 { error * error / length } else { 0.0 }
+  })
+
+  freedom = F64(points.size - 2)
+  students_t = 2.0 + 2.5 / freedom + 8.0 / freedom.powi(3)  // This is within 3% of the tables.
+  students_t * (squares / freedom).sqrt()
+}
