@@ -1,13 +1,22 @@
-// How far one stage has come.
+// How far one stage has come, and how fast.
+import ./meter { Meter }
 import ./work { Work }
 
 pub type Weight = Int where it >= 1
 
-pub type Progress { pub readonly weight: Weight, pub readonly total: Work, pub readonly done: Work }
-  where done.fits_in(total)
+// When a report's work was done, in terms of the working time since the job last advanced.
+pub type Timing = running(Duration) | after_stall(Duration) | in_pause
+
+pub type Progress {
+  pub readonly weight: Weight,
+  pub readonly total: Work,
+  pub readonly done: Work,
+  pub readonly meter: Meter,
+  had_stalled: Bool,  // Whether the last report outside a pause ended a stall.
+} where done.fits_in(total)
 
 pub fn Progress.new(weight: Weight, total: Work) -> Progress {
-  Progress { weight, total, done: Work {} }
+  Progress { weight, total, done: Work {}, meter: Meter(), had_stalled: false }
 }
 
 // Items alone decide this, since a file may turn out to be smaller than it was declared to be.
@@ -17,10 +26,23 @@ pub fn Progress.left(self) -> Work {
   Work { items: @total.items - @done.items, units: @total.units - @done.units }
 }
 
-pub fn Progress.advance(edit self, work: Work) {
-  require work.fits_in(@left())
+pub fn Progress.advance(edit self, work: Work, timing: Timing) {
+  require not work.is_empty(), work.fits_in(@left())
 
   @done = Work { items: @done.items + work.items, units: @done.units + work.units }
+  match timing {
+    :running(elapsed) => {
+      @meter.record(work, elapsed)
+      @had_stalled = false
+    }
+    // One stall is an outage, and says nothing about the speed. Stalls in a row are slow work.
+    :after_stall(elapsed) => {
+      if @had_stalled { @meter.record(work, elapsed) }
+      @had_stalled = true
+    }
+    // Some of this work was done in paused time, so timing it would make the stage look fast.
+    :in_pause => {}
+  }
 }
 
 pub fn Progress.revise(edit self, total: Work) {

@@ -2,7 +2,8 @@
 
 pub module
 
-import ./progress { Progress }
+import ./meter
+import ./progress { Progress, Timing }
 import ./stopwatch { Stopwatch }
 import ./work
 
@@ -11,6 +12,8 @@ pub type Weight = progress.Weight
 pub type Count = work.Count
 
 pub type Work = work.Work
+pub type Costs = meter.Costs
+pub type Seconds = meter.Seconds
 
 // A weight is the stage's expected share of the job's time, relative to the other stages' weights.
 pub data Stage { name: Text, total: Work, weight: progress.Weight = 1 }
@@ -70,12 +73,19 @@ fn check_total(stage: Str, total: Work) fails Refusal {
 // Adds the work that a stage has finished since its last report. Units may be reported before the
 // item that they belong to.
 pub fn Job.report(edit self, stage: Str, finished: Work, now: MonotonicTime) fails Refusal {
+  timing = @timing(now)
   edit found = @stages.get(stage) else fail :unknown_stage(stage)
   if not finished.fits_in(found.left()) { fail :exceeds_total(stage) }
   if finished.is_empty() { return }
 
-  found.advance(finished)
+  found.advance(finished, timing)
   @stopwatch.mark_advance(now)
+}
+
+fn Job.timing(self, now: MonotonicTime) -> Timing {
+  if @stopwatch.is_paused { return :in_pause }
+  elapsed = @stopwatch.working_time(now)
+  if elapsed > @options.stall_limit { :after_stall(elapsed) } else { :running(elapsed) }
 }
 
 // Replaces a stage's total, which includes the work that's already done.
@@ -101,14 +111,17 @@ pub fn Job.done(self, stage: Str) -> Work? { @stages.get(stage)?.done }
 // The work that has been declared for a stage, or none if there's no such stage.
 pub fn Job.total(self, stage: Str) -> Work? { @stages.get(stage)?.total }
 
+// What a stage's items and units have cost, or none if none of its work has been timed.
+pub fn Job.costs(self, stage: Str) -> Costs? { (try @stages.get(stage)).meter.costs() }
+
 pub fn Job.is_complete(self) -> Bool { @stages.all((_, stage) => stage.is_finished()) }
 
 pub fn Job.outlook(self, now: MonotonicTime) -> Outlook {
   if @is_complete() { return :complete }
-  if @stopwatch.is_paused { return :paused }
 
-  waited = @stopwatch.working_time(now)
-  if waited > @options.stall_limit { return :stalled(waited) }
-
-  :warming_up
+  match @timing(now) {
+    :in_pause => :paused
+    :after_stall(waited) => :stalled(waited)
+    :running(_) => :warming_up
+  }
 }

@@ -103,3 +103,58 @@ test "a report that arrives out of order counts at the latest time" {
   job.report("copy", Work { items: 1 }, at(5s))
   expect job.outlook(at(41s)) == :stalled(31s)
 }
+
+// Has done 10 of its 100 items, at one a second.
+fn steady_job() -> Job {
+  var job = copy_job(100, 0)
+  for second in 1..=10 { job.report("copy", Work { items: 1 }, at(second * 1s)) }
+  job
+}
+
+fn Job.item_costs(self, stage: Str, seconds: F64) -> Bool {
+  Seconds { low, high } = @costs(stage)?.per_item else return false
+  low.is_near(seconds, 1e-9) and high.is_near(seconds, 1e-9)
+}
+
+test "each stage is charged for the time before its own reports" {
+  total = Work { items: 100 }
+  var job = Job([Stage { name: "copy", total }, Stage { name: "verify", total }], at(0s))
+  expect job.costs("copy") is none and job.costs("cpoy") is none
+  for round in 0..5 {
+    job.report("copy", Work { items: 1 }, at(round * 4s + 3s))
+    job.report("verify", Work { items: 1 }, at(round * 4s + 4s))
+  }
+
+  expect job.item_costs("copy", 3.0) and job.item_costs("verify", 1.0)
+}
+
+test "a pause in the middle of an item doesn't change its cost" {
+  var job = steady_job()
+  pause = each(0s, 1us, 5s, 1000h)
+  job.pause(at(10.4s))
+  job.resume(at(10.4s + pause))
+  job.report("copy", Work { items: 1 }, at(11s + pause))
+  expect job.item_costs("copy", 1.0)
+}
+
+test "work that's reported during a pause is counted, but not timed" {
+  var job = steady_job()
+  job.pause(at(10.5s))
+  job.report("copy", Work { items: 50 }, at(1m))
+  expect job.outlook(at(1m)) == :paused
+  job.resume(at(2m))
+  job.report("copy", Work { items: 1 }, at(2m + 1s))
+  expect job.done("copy") == Work { items: 61 } and job.item_costs("copy", 1.0)
+}
+
+test "outages don't change the speed" {
+  var job = steady_job()
+  for time in [1h, 1h + 1s, 2h] { job.report("copy", Work { items: 1 }, at(time)) }
+  expect job.item_costs("copy", 1.0)
+}
+
+test "items that all outlast the stall limit are still timed" {
+  var job = copy_job(100, 0)
+  for minute in 1..=3 { job.report("copy", Work { items: 1 }, at(minute * 1m)) }
+  expect job.item_costs("copy", 60.0)
+}

@@ -1,0 +1,93 @@
+// Keeps running estimates of one stage's two costs, in a fixed amount of memory.
+//
+// The balance between the costs comes from the stage's whole history, since it takes varied work to
+// see it. The pace comes from recent work too, since it may have changed.
+import ./fit { Fit, Rates, Sample }
+import ./work { Work }
+
+// When there are this many samples, neighbors are merged.
+const max_samples = 64
+
+// A sample lasts long enough to even out a coarse clock, and at least this part of the history.
+const shortest_sample_seconds = 0.05
+const shortest_sample_part = 1.0 / 48.0
+
+// Recent work fades by half in this part of the history, so that a hiccup doesn't upset a long job.
+const half_life_part = 1.0 / 50.0
+const shortest_half_life_seconds = 3.0
+
+// A likely range, in seconds.
+pub data Seconds { low: F64, high: F64 }
+
+// per_unit is none until some units have been timed.
+pub data Costs { per_item: Seconds, per_unit: Seconds? }
+
+pub type Meter {
+  samples: List<Sample> = [],  // The last one is still growing.
+  is_between_items: Bool = false,
+  all: Sample = Sample {},
+  recent: Sample = Sample {},
+  longest_gap: Duration = 0s,
+  fit: Fit? = none,
+}
+
+pub fn Meter.new() -> Meter { Meter {} }
+
+pub fn Meter.record(edit self, work: Work, elapsed: Duration) {
+  require not work.is_empty(), elapsed >= 0s
+
+  sample = Sample.of(work, elapsed)
+  @add_to_history(sample)
+  @is_between_items = work.items > 0
+  @all = @all.plus(sample)
+  @recent = @faded_recent(sample.seconds).plus(sample)
+  @longest_gap = max(@longest_gap, elapsed)
+
+  // No units advance during an item's overhead, so it hides in the gaps at the item's two ends.
+  @fit = fit.fit(@samples, 2.0 * @longest_gap.float_seconds())
+}
+
+// A sample ends only where an item does, so that it holds both the item and its overhead. Reports
+// that arrive together stay together, since the first of them carries the time for all.
+fn Meter.add_to_history(edit self, sample: Sample) {
+  shortest = max(shortest_sample_seconds, @all.seconds * shortest_sample_part)
+  can_end = @is_between_items and sample.seconds > 0.0
+  if edit @samples.last() is some(last) and not (can_end and last.seconds >= shortest) {
+    last = last.plus(sample)
+    return
+  }
+
+  if @samples.size == max_samples {
+    @samples = List.filled_by(max_samples / 2, i => @samples[2 * i].plus(@samples[2 * i + 1]))
+  }
+
+  @samples.push(sample)
+}
+
+fn Meter.faded_recent(self, seconds: F64) -> Sample {
+  half_life = max(shortest_half_life_seconds, @all.seconds * half_life_part)
+  kept = (-seconds / half_life).exp2()
+  Sample {
+    items: @recent.items * kept,
+    units: @recent.units * kept,
+    seconds: @recent.seconds * kept,
+  }
+}
+
+// Returns none until some work has been timed.
+pub fn Meter.costs(self) -> Costs? {
+  found = try @fit
+  Costs {
+    per_item: @seconds_for(found, Sample { items: 1.0 }),
+    per_unit: if @all.units > 0.0 { @seconds_for(found, Sample { units: 1.0 }) } else { none },
+  }
+}
+
+// Covers each balance of the costs that fits, at both the average pace and the recent one.
+fn Meter.seconds_for(self, found: Fit, work: Sample) -> Seconds {
+  expected = (found.item_heavy.seconds_for(@recent) + found.unit_heavy.seconds_for(@recent)) / 2.0
+  slowdown = @recent.seconds / expected
+  one = found.item_heavy.seconds_for(work)
+  other = found.unit_heavy.seconds_for(work)
+  Seconds { low: min(one, other) * min(slowdown, 1.0), high: max(one, other) * max(slowdown, 1.0) }
+}

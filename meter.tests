@@ -1,0 +1,54 @@
+fn Seconds.is_near(self, seconds: F64, part: F64) -> Bool {
+  @low.is_near(seconds, seconds * part) and @high.is_near(seconds, seconds * part)
+}
+
+fn Meter.per_item(self) -> Seconds { @costs()?.per_item else panic("work has been timed") }
+
+fn Meter.per_unit(self) -> Seconds {
+  (@costs() else panic("work has been timed")).per_unit else panic("units too")
+}
+
+test "there are no costs until they've been timed" {
+  var meter = Meter()
+  expect meter.costs() is none
+  meter.record(Work { items: 1 }, 0s)
+  expect meter.costs() is none
+  meter.record(Work { items: 1 }, 1s)
+  expect meter.per_item().low == 0.5 and meter.costs() is some(Costs { per_unit: none, .. })
+}
+
+test "the overhead is found when it comes at the start of an item that's reported in pieces" {
+  var meter = Meter()
+  for pieces in [3, 40, 7, 1, 22] {
+    meter.record(Work { units: 1000 }, 2s + 100ms)
+    for _ in 0..pieces { meter.record(Work { units: 1000 }, 100ms) }
+    meter.record(Work { items: 1 }, 0s)
+  }
+
+  // The costs' ranges are wider than the fit, since the recent pace swings within each item.
+  found = meter.fit else panic("work has been timed")
+  for rates in [found.item_heavy, found.unit_heavy] {
+    expect rates.per_item.is_near(2.0, 1e-6) and rates.per_unit.is_near(1e-4, 1e-9)
+  }
+
+  expect meter.per_item().low <= 2.0 <= meter.per_item().high
+}
+
+test "a cost is remembered long after the work that showed it, in bounded memory" {
+  var meter = Meter()
+  for _ in 0..1000 { meter.record(Work { items: 1 }, 10ms) }
+  for _ in 0..20_000 {
+    meter.record(Work { items: 1, units: 1_000_000 }, 1010ms)
+    expect meter.samples.size <= max_samples
+  }
+
+  expect meter.per_item().is_near(0.01, 1e-4) and meter.per_unit().is_near(1e-6, 1e-4)
+}
+
+test "after a change of pace, the range runs from the average pace to the new one" {
+  var meter = Meter()
+  for _ in 0..600 { meter.record(Work { items: 1 }, 100ms) }
+  for _ in 0..100 { meter.record(Work { items: 1 }, 300ms) }
+  expect meter.per_item().low.is_near(90.0 / 700.0, 1e-9)
+  expect meter.per_item().high.is_near(0.3, 0.001)
+}
