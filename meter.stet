@@ -16,8 +16,23 @@ const shortest_sample_part = 1.0 / 48.0
 const half_life_part = 1.0 / 50.0
 const shortest_half_life_seconds = 3.0
 
+// The past can't show every change that's to come, so a prediction is always widened by this much.
+const least_margin = 0.1
+
 // A likely range, in seconds.
 pub data Seconds { low: F64, high: F64 }
+
+pub fn Seconds.plus(self, other: Seconds) -> Seconds {
+  Seconds { low: @low + other.low, high: @high + other.high }
+}
+
+pub fn Seconds.times(self, factor: F64) -> Seconds {
+  Seconds { low: @low * factor, high: @high * factor }
+}
+
+pub fn Seconds.widened(self, factor: F64) -> Seconds {
+  Seconds { low: @low / factor, high: @high * factor }
+}
 
 // per_unit is none until some units have been timed.
 pub data Costs { per_item: Seconds, per_unit: Seconds? }
@@ -27,6 +42,7 @@ pub type Meter {
   is_between_items: Bool = false,
   all: Sample = Sample {},
   recent: Sample = Sample {},
+  reports: F64 = 0.0,
   longest_gap: Duration = 0s,
   fit: Fit? = none,
 }
@@ -41,6 +57,7 @@ pub fn Meter.record(edit self, work: Work, elapsed: Duration) {
   @is_between_items = work.items > 0
   @all = @all.plus(sample)
   @recent = @faded_recent(sample.seconds).plus(sample)
+  @reports += 1.0
   @longest_gap = max(@longest_gap, elapsed)
 
   // No units advance during an item's overhead, so it hides in the gaps at the item's two ends.
@@ -83,11 +100,38 @@ pub fn Meter.costs(self) -> Costs? {
   }
 }
 
+pub fn Meter.seconds_timed(self) -> F64 { @all.seconds }
+
+// How long some work takes at the average pace so far, or none if nothing has been timed.
+pub fn Meter.average_time(self, work: Work) -> Seconds? {
+  at_average_pace(try @fit, Sample.of(work))
+}
+
+// How long some more work is likely to take. Returns none if nothing has been timed, or if the work
+// has units and none have been timed, since a unit could then cost anything.
+pub fn Meter.predict(self, work: Work) -> Seconds? {
+  found = try @fit
+  if work.units > 0 and @all.units == 0.0 { return none }
+
+  seconds = @seconds_for(found, Sample.of(work))
+  if seconds.high == 0.0 { return seconds }
+
+  // There's noise in the measured costs, and more in the work to come, where it has less chance to
+  // even out if that work is short. A few reports may not have shown any noise yet.
+  noise = found.noise * (1.0 + @all.seconds / seconds.high).sqrt()
+  seconds.widened(1.0 + least_margin + noise + 1.0 / @reports)
+}
+
 // Covers each balance of the costs that fits, at both the average pace and the recent one.
 fn Meter.seconds_for(self, found: Fit, work: Sample) -> Seconds {
-  expected = (found.item_heavy.seconds_for(@recent) + found.unit_heavy.seconds_for(@recent)) / 2.0
-  slowdown = @recent.seconds / expected
+  expected = at_average_pace(found, @recent)
+  slowdown = 2.0 * @recent.seconds / (expected.low + expected.high)
+  Seconds { low, high } = at_average_pace(found, work)
+  Seconds { low: low * min(slowdown, 1.0), high: high * max(slowdown, 1.0) }
+}
+
+fn at_average_pace(found: Fit, work: Sample) -> Seconds {
   one = found.item_heavy.seconds_for(work)
   other = found.unit_heavy.seconds_for(work)
-  Seconds { low: min(one, other) * min(slowdown, 1.0), high: max(one, other) * max(slowdown, 1.0) }
+  Seconds { low: min(one, other), high: max(one, other) }
 }

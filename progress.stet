@@ -1,5 +1,5 @@
 // How far one stage has come, and how fast.
-import ./meter { Meter }
+import ./meter { Meter, Seconds }
 import ./work { Work }
 
 pub type Weight = Int where it >= 1
@@ -26,6 +26,12 @@ pub fn Progress.left(self) -> Work {
   Work { items: @total.items - @done.items, units: @total.units - @done.units }
 }
 
+// The most of an unfinished stage that can be left, whatever its costs are.
+pub fn Progress.most_left(self) -> F64 {
+  items = F64(@left().items) / F64(@total.items)
+  if @total.units == 0 { items } else { max(items, F64(@left().units) / F64(@total.units)) }
+}
+
 pub fn Progress.advance(edit self, work: Work, timing: Timing) {
   require not work.is_empty(), work.fits_in(@left())
 
@@ -49,4 +55,16 @@ pub fn Progress.revise(edit self, total: Work) {
   require @done.fits_in(total)
 
   @total = total
+}
+
+// How long the rest of the stage should take, or none if it can't tell yet.
+pub fn Progress.time_left(self, warm_up: Duration) -> Seconds? {
+  if @meter.seconds_timed() < warm_up.float_seconds() { return none }
+  @meter.predict(@left())
+}
+
+// How long the stage takes from start to end, or none if it can't tell yet.
+pub fn Progress.whole_time(self, warm_up: Duration) -> Seconds? {
+  if @is_finished() { return @meter.average_time(@done) }
+  (try @time_left(warm_up)).plus(try @meter.average_time(@done))
 }

@@ -2,6 +2,7 @@
 
 pub module
 
+import ./forecast
 import ./meter
 import ./progress { Progress, Timing }
 import ./stopwatch { Stopwatch }
@@ -12,6 +13,7 @@ pub type Weight = progress.Weight
 pub type Count = work.Count
 
 pub type Work = work.Work
+pub type TimeLeft = forecast.TimeLeft
 pub type Costs = meter.Costs
 pub type Seconds = meter.Seconds
 
@@ -23,6 +25,8 @@ pub type Period = Duration where it > 0s
 pub data Options {
   // How long the job may go without advancing before it's stalled.
   stall_limit: Period = 30s,
+  // How much work has to be timed before an estimate is offered.
+  warm_up: Period = 2s,
 }
 
 // What can be said about the time left.
@@ -31,6 +35,7 @@ pub type Outlook =
   | paused
   | stalled(Duration)  // How long the job has run without advancing.
   | warming_up
+  | time_left(TimeLeft)
 
 // Why a call was refused. Each case holds the name of the stage.
 pub type Refusal =
@@ -122,6 +127,11 @@ pub fn Job.outlook(self, now: MonotonicTime) -> Outlook {
   match @timing(now) {
     :in_pause => :paused
     :after_stall(waited) => :stalled(waited)
-    :running(_) => :warming_up
+    :running(waited) => {
+      // After a long pause, the job has to show that it can still advance.
+      if @stopwatch.silence(now) > @options.stall_limit { return :warming_up }
+      seconds = forecast.seconds_left(@stages, @options.warm_up) else return :warming_up
+      :time_left(forecast.time_left(seconds, waited))
+    }
   }
 }

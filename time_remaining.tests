@@ -158,3 +158,95 @@ test "items that all outlast the stall limit are still timed" {
   for minute in 1..=3 { job.report("copy", Work { items: 1 }, at(minute * 1m)) }
   expect job.item_costs("copy", 60.0)
 }
+
+// Whether the range holds the true time, and neither end is further from it than the factor.
+fn Job.predicts(self, now: Duration, truth: Duration, factor: F64) -> Bool {
+  :time_left(left) = @outlook(at(now)) else return false
+  left.low <= truth <= left.high
+    and left.low.float_seconds() * factor >= truth.float_seconds()
+    and left.high.float_seconds() <= truth.float_seconds() * factor
+}
+
+test "a job warms up until enough work has been timed" {
+  var job = copy_job(100, 0)
+  job.report("copy", Work { items: 1 }, at(2s - 1us))
+  expect job.outlook(at(5s)) == :warming_up
+  job.report("copy", Work { items: 1 }, at(2s))
+  expect job.outlook(at(2s)) is :time_left(_)
+}
+
+test "a steady job gets a narrow range, which follows its totals" {
+  var job = steady_job()
+  expect job.predicts(10s, 90s, 1.21)
+  job.revise("copy", Work { items: 1010 }, at(10s))
+  expect job.predicts(10s, 1000s, 1.21)
+}
+
+test "many tiny files are predicted to take longer than their bytes suggest" {
+  // A file costs 20 ms and a megabyte 10 ms, so by bytes alone there would be a second left.
+  var job = copy_job(10_030, 3_100_000_000), now = 0s
+  for i in 0..30 {
+    megabytes = 50 + i % 3 * 50
+    now += 20ms + megabytes * 10ms
+    job.report("copy", Work { items: 1, units: megabytes * 1_000_000 }, at(now))
+  }
+
+  expect job.predicts(now, 201s, 1.2)
+}
+
+test "a single large file is predicted before any item is done" {
+  var job = copy_job(1, 1000)
+  for tick in 1..=100 { job.report("copy", Work { units: 1 }, at(tick * 100ms)) }
+  expect job.predicts(10s, 90s, 1.2)
+}
+
+test "empty files say nothing about the bytes that are left" {
+  var job = copy_job(100, 1_000_000)
+  for second in 1..=10 { job.report("copy", Work { items: 1 }, at(second * 1s)) }
+  expect job.outlook(at(10s)) == :warming_up
+}
+
+test "a stage that hasn't started is predicted from its weight, and later from its own speed" {
+  total = Work { items: 100 }
+  var job = Job([Stage { name: "scan", total }, Stage { name: "copy", total, weight: 5 }], at(0s))
+  for tick in 1..=100 { job.report("scan", Work { items: 1 }, at(tick * 100ms)) }
+  expect job.predicts(10s, 50s, 2.01)
+  for tick in 1..=20 { job.report("copy", Work { items: 1 }, at(10s + tick * 3s)) }
+  expect job.predicts(70s, 240s, 1.2)
+}
+
+test "stages that are each too short to warm up still add up to an estimate" {
+  var job = Job(List.filled_by(10, i => Stage { name: "{i}", total: Work { items: 1 } }), at(0s))
+  for i in 0..4 { job.report("{i}", Work { items: 1 }, at((i + 1) * 1s)) }
+  expect job.predicts(4s, 6s, 2.01)
+}
+
+test "an overdue job counts down to zero and no further, and then stalls" {
+  var job = steady_job()
+  job.revise("copy", Work { items: 11 }, at(10s))
+  expect job.outlook(at(40s)) is :time_left(left) and left.low == 0s and left.high >= 1s
+  expect job.outlook(at(40s + 1us)) is :stalled(_)
+}
+
+test "a short pause leaves the estimate as it was" {
+  var job = steady_job()
+  before = job.outlook(at(11s))
+  job.pause(at(11s))
+  job.resume(at(31s))
+  expect job.outlook(at(31s)) == before
+}
+
+test "after a long pause, no time is offered until the job advances" {
+  var job = steady_job()
+  job.pause(at(10s))
+  job.resume(at(1h))
+  expect job.outlook(at(1h)) == :warming_up
+  job.report("copy", Work { items: 1 }, at(1h + 1s))
+  expect job.predicts(1h + 1s, 89s, 1.2)
+}
+
+test "a job of the largest size gets the longest time" {
+  var job = copy_job(Int.max_value(), Int.max_value())
+  job.report("copy", Work { items: 1, units: 1 }, at(10s))
+  expect job.outlook(at(10s)) is :time_left(left) and left.high == Int.max_value() * 1s
+}

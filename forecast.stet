@@ -1,0 +1,46 @@
+// Combines the stages' estimates into one for the whole job.
+import ./meter { Seconds }
+import ./progress { Progress }
+
+// A weight is only the caller's guess, so a time that rests on one may be off by this factor.
+const weight_doubt = 2.0
+
+// A likely range for the working time that's left.
+pub type TimeLeft { pub readonly low: Duration, pub readonly high: Duration }
+
+// The time left as of the last report, or none if too little work has been timed. A stage that
+// can't predict its own time is given as much for its weight as the others take for theirs.
+pub fn seconds_left(stages: Map<Text, Progress>, warm_up: Duration) -> Seconds? {
+  var left = Seconds { low: 0.0, high: 0.0 }, known = left
+  var timed = 0.0, known_weight = 0.0, unknown_weight = 0.0
+  for _, stage in stages {
+    weight = F64(stage.weight)
+    if stage.whole_time(warm_up) is some(whole) {
+      timed += stage.meter.seconds_timed()
+      known = known.plus(whole)
+      known_weight += weight
+    }
+
+    if stage.is_finished() { continue }
+    match stage.time_left(warm_up) {
+      some(seconds) => left = left.plus(seconds)
+      none => unknown_weight += weight * stage.most_left()
+    }
+  }
+
+  if timed < warm_up.float_seconds() { return none }
+  left.plus(known.times(unknown_weight / known_weight).widened(weight_doubt))
+}
+
+// The time since the last report may have gone into the work that's left, or may have been lost, so
+// it only comes off the low end.
+pub fn time_left(seconds: Seconds, waited: Duration) -> TimeLeft {
+  high = to_duration(seconds.high)
+  TimeLeft { low: (to_duration(seconds.low) - waited).clamp(0s, high), high }
+}
+
+// A time that's too long for a Duration, at over 36,000 years, becomes the longest one.
+fn to_duration(seconds: F64) -> Duration {
+  if not (seconds >= 0.0) { panic("costs are never negative or NaN") }
+  (seconds * 1e6).ceil().to_int_clamped(0, 1 << 60) * 1us
+}
