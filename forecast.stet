@@ -5,8 +5,25 @@ import ./progress { Progress }
 // A weight is only the caller's guess, so a time that rests on one may be off by this factor.
 const weight_doubt = 2.0
 
+// The most that an unfinished job can show.
+const nearly_done = 0.999999
+
 // A likely range for the working time that's left.
 pub type TimeLeft { pub readonly low: Duration, pub readonly high: Duration }
+
+// The fraction done of a job that isn't complete. A stage with no work has no part in it.
+pub fn fraction(stages: Map<Text, Progress>) -> F64 {
+  var done = 0.0, whole = 0.0
+  for _, stage in stages {
+    if stage.total.is_empty() { continue }
+    done += F64(stage.weight) * stage.fraction
+    whole += F64(stage.weight)
+  }
+
+  share = done / whole
+  if not (share >= 0.0) { panic("an unfinished job has a stage with work") }
+  min(share, nearly_done)
+}
 
 // The time left as of the last report, or none if too little work has been timed. A stage that
 // can't predict its own time is given as much for its weight as the others take for theirs.
@@ -24,7 +41,7 @@ pub fn seconds_left(stages: Map<Text, Progress>, warm_up: Duration) -> Seconds? 
     if stage.is_finished() { continue }
     match stage.time_left(warm_up) {
       some(seconds) => left = left.plus(seconds)
-      none => unknown_weight += weight * stage.most_left()
+      none => unknown_weight += weight * (1.0 - stage.fraction)
     }
   }
 

@@ -107,12 +107,26 @@ pub fn Meter.average_time(self, work: Work) -> Seconds? {
   at_average_pace(try @fit, Sample.of(work))
 }
 
-// How long some more work is likely to take. Returns none if nothing has been timed, or if the work
-// has units and none have been timed, since a unit could then cost anything.
-pub fn Meter.predict(self, work: Work) -> Seconds? {
-  found = try @fit
-  if work.units > 0 and @all.units == 0.0 { return none }
+// Returns none if nothing has been timed, or if the work has units and none have been timed, since
+// a unit could then cost anything.
+fn Meter.fit_for(self, work: Work) -> Fit? {
+  if work.units > 0 and @all.units == 0.0 { none } else { @fit }
+}
 
+// The least part of the total's time that the done work is likely to account for.
+pub fn Meter.least_part(self, done: Work, total: Work) -> F64? {
+  found = try @fit_for(total)
+  part = Sample.of(done)
+  whole = Sample.of(total)
+  min(
+    found.item_heavy.seconds_for(part) / found.item_heavy.seconds_for(whole),
+    found.unit_heavy.seconds_for(part) / found.unit_heavy.seconds_for(whole),
+  )
+}
+
+// How long some more work is likely to take, or none if there's no telling yet.
+pub fn Meter.predict(self, work: Work) -> Seconds? {
+  found = try @fit_for(work)
   seconds = @seconds_for(found, Sample.of(work))
   if seconds.high == 0.0 { return seconds }
 

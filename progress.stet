@@ -12,11 +12,12 @@ pub type Progress {
   pub readonly total: Work,
   pub readonly done: Work,
   pub readonly meter: Meter,
-  had_stalled: Bool,  // Whether the last report outside a pause ended a stall.
+  pub readonly fraction: F64,  // It's held level if newer costs would make it smaller.
+  had_stalled: Bool,           // Whether the last report outside a pause ended a stall.
 } where done.fits_in(total)
 
 pub fn Progress.new(weight: Weight, total: Work) -> Progress {
-  Progress { weight, total, done: Work {}, meter: Meter(), had_stalled: false }
+  Progress { weight, total, done: Work {}, meter: Meter(), fraction: 0.0, had_stalled: false }
 }
 
 // Items alone decide this, since a file may turn out to be smaller than it was declared to be.
@@ -24,12 +25,6 @@ pub fn Progress.is_finished(self) -> Bool { @done.items == @total.items }
 
 pub fn Progress.left(self) -> Work {
   Work { items: @total.items - @done.items, units: @total.units - @done.units }
-}
-
-// The most of an unfinished stage that can be left, whatever its costs are.
-pub fn Progress.most_left(self) -> F64 {
-  items = F64(@left().items) / F64(@total.items)
-  if @total.units == 0 { items } else { max(items, F64(@left().units) / F64(@total.units)) }
 }
 
 pub fn Progress.advance(edit self, work: Work, timing: Timing) {
@@ -49,12 +44,26 @@ pub fn Progress.advance(edit self, work: Work, timing: Timing) {
     // Some of this work was done in paused time, so timing it would make the stage look fast.
     :in_pause => {}
   }
+
+  @fraction = max(@fraction, @least_fraction())
 }
 
 pub fn Progress.revise(edit self, total: Work) {
   require @done.fits_in(total)
 
   @total = total
+  @fraction = @least_fraction()
+}
+
+// This is the low end of what's likely, so that the fraction seldom has to wait for the work to
+// catch up with it.
+fn Progress.least_fraction(self) -> F64 {
+  if @is_finished() { return 1.0 }
+  if @meter.least_part(@done, @total) is some(part) { return part }
+
+  // Whatever the costs are, the truth lies between these two.
+  items = F64(@done.items) / F64(@total.items)
+  if @total.units == 0 { items } else { min(items, F64(@done.units) / F64(@total.units)) }
 }
 
 // How long the rest of the stage should take, or none if it can't tell yet.

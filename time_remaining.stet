@@ -121,6 +121,12 @@ pub fn Job.costs(self, stage: Str) -> Costs? { (try @stages.get(stage)).meter.co
 
 pub fn Job.is_complete(self) -> Bool { @stages.all((_, stage) => stage.is_finished()) }
 
+// The fraction done, from 0 to 1. Stages count by their weights, and the work in a stage counts by
+// the time that it takes. It only goes back when a total is revised.
+pub fn Job.fraction(self) -> F64 {
+  if @is_complete() { 1.0 } else { forecast.fraction(@stages) }
+}
+
 pub fn Job.outlook(self, now: MonotonicTime) -> Outlook {
   if @is_complete() { return :complete }
 

@@ -250,3 +250,39 @@ test "a job of the largest size gets the longest time" {
   job.report("copy", Work { items: 1, units: 1 }, at(10s))
   expect job.outlook(at(10s)) is :time_left(left) and left.high == Int.max_value() * 1s
 }
+
+test "the fraction follows the weights, and leaves out stages with no work" {
+  stages = [
+    Stage { name: "scan", total: Work { items: 1 } },
+    Stage { name: "copy", total: Work { items: 2 }, weight: 3 },
+    Stage { name: "delete", total: Work {}, weight: 50 },
+  ]
+
+  var job = Job(stages, at(0s))
+  expect job.fraction() == 0.0
+  job.report("scan", Work { items: 1 }, at(1s))
+  expect job.fraction() == 0.25
+  job.report("copy", Work { items: 1 }, at(2s))
+  expect job.fraction() == 0.625
+  job.revise("copy", Work { items: 4 }, at(2s))
+  expect job.fraction() == 0.4375
+}
+
+test "the fraction counts time, and not items or bytes" {
+  // An item costs a second, and so do 100 units. The job takes 200 seconds.
+  var job = copy_job(50, 15_000), now = 0s
+  for units in [100, 900, 300, 1200, 0] {
+    now += 1s + units * 10ms
+    job.report("copy", Work { items: 1, units }, at(now))
+  }
+
+  expect job.fraction().is_near(30.0 / 200.0, 1e-6)
+}
+
+test "the fraction stays under 1 while one item is left, however small its part" {
+  var job = copy_job(Int.max_value(), 10)
+  job.report("copy", Work { items: Int.max_value() - 1, units: 10 }, at(1s))
+  expect 0.99 < job.fraction() < 1.0
+  job.report("copy", Work { items: 1 }, at(1s))
+  expect job.fraction() == 1.0
+}
