@@ -4,8 +4,10 @@ import ./work { Work }
 
 pub type Weight = Int where it >= 1
 
+pub type Elapsed = Duration where it >= 0s
+
 // When a report's work was done, in terms of the working time since the job last advanced.
-pub type Timing = running(Duration) | after_stall(Duration) | in_pause
+pub type Timing = running(Elapsed) | after_stall(Elapsed) | in_pause
 
 pub type Progress {
   pub readonly weight: Weight,

@@ -4,11 +4,11 @@
 // that's earlier than the latest one counts as the latest one.
 
 pub type Stopwatch {
-  last_advance: MonotonicTime,
-  latest: MonotonicTime,
+  pub readonly last_advance: MonotonicTime,
+  pub readonly latest: MonotonicTime,
   unpaused: Duration,  // The time from last_advance to latest that wasn't in a pause.
   pub readonly is_paused: Bool,
-} where unpaused >= 0s
+} where unpaused >= 0s and last_advance <= latest
 
 pub fn Stopwatch.new(now: MonotonicTime) -> Stopwatch {
   Stopwatch { last_advance: now, latest: now, unpaused: 0s, is_paused: false }

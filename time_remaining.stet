@@ -2,6 +2,9 @@
 
 pub module
 
+// A progress bar shouldn't be able to crash the job that it follows.
+must only panic explicitly
+
 import ./forecast
 import ./meter
 import ./progress { Progress, Timing }
@@ -60,6 +63,14 @@ pub type Job { options: Options, stages: Map<Text, Progress>, stopwatch: Stopwat
 
 pub fn Job.new(stages: [Stage], now: MonotonicTime, options: Options = Options {}) -> Job
     fails Refusal {
+  claim if succeeds {
+    every stage in stages {
+      result.total(stage.name) == stage.total and result.done(stage.name) == Work {}
+    }
+  }
+
+  claim if succeeds { result.last_advance() == now and result.options == options }
+
   var by_name = Map<Text, Progress>()
   for stage in stages {
     if by_name.has(stage.name) { fail :duplicate_stage(stage.name) }
@@ -78,6 +89,23 @@ fn check_total(stage: Str, total: Work) fails Refusal {
 // Adds the work that a stage has finished since its last report. Units may be reported before the
 // item that they belong to.
 pub fn Job.report(edit self, stage: Str, finished: Work, now: MonotonicTime) fails Refusal {
+  claim succeeds == (old self).has_room(stage, finished)
+  claim if fails or finished.is_empty() { identical(self, old self) }
+  claim if succeeds {
+    @done(stage) is some(after)
+      and (old self).done(stage) is some(before)
+      and after.items == before.items + finished.items
+      and after.units == before.units + finished.units
+  }
+
+  claim every name: Text { @total(name) == (old self).total(name) }
+  claim every name: Text { name == stage or @done(name) == (old self).done(name) }
+  claim if succeeds and not finished.is_empty() {
+    @last_advance() == max(now, old @stopwatch.latest)
+  }
+
+  claim if old @stopwatch.is_paused { identical(@meter(stage), (old self).meter(stage)) }
+
   timing = @timing(now)
   edit found = @stages.get(stage) else fail :unknown_stage(stage)
   if not finished.fits_in(found.left()) { fail :exceeds_total(stage) }
@@ -95,6 +123,16 @@ fn Job.timing(self, now: MonotonicTime) -> Timing {
 
 // Replaces a stage's total, which includes the work that's already done.
 pub fn Job.revise(edit self, stage: Str, total: Work, now: MonotonicTime) fails Refusal {
+  claim succeeds
+    == ((old self).done(stage) is some(done)
+      and done.fits_in(total)
+      and (total.items > 0 or total.units == 0))
+
+  claim if succeeds { @total(stage) == total } else { identical(self, old self) }
+  claim every name: Text { name == stage or @total(name) == (old self).total(name) }
+  claim every name: Text { @done(name) == (old self).done(name) }
+  claim @last_advance() == (old self).last_advance()
+
   was_complete = @is_complete()
   edit found = @stages.get(stage) else fail :unknown_stage(stage)
   check_total(stage, total)
@@ -106,9 +144,17 @@ pub fn Job.revise(edit self, stage: Str, total: Work, now: MonotonicTime) fails 
 }
 
 // Pausing a job that's paused does nothing, and nor does resuming one that isn't.
-pub fn Job.pause(edit self, now: MonotonicTime) { @stopwatch.set_paused(true, now) }
+pub fn Job.pause(edit self, now: MonotonicTime) {
+  claim identical(@stages, old @stages) and @last_advance() == (old self).last_advance()
 
-pub fn Job.resume(edit self, now: MonotonicTime) { @stopwatch.set_paused(false, now) }
+  @stopwatch.set_paused(true, now)
+}
+
+pub fn Job.resume(edit self, now: MonotonicTime) {
+  claim identical(@stages, old @stages) and @last_advance() == (old self).last_advance()
+
+  @stopwatch.set_paused(false, now)
+}
 
 // The work that has been reported for a stage, or none if there's no such stage.
 pub fn Job.done(self, stage: Str) -> Work? { @stages.get(stage)?.done }
@@ -119,15 +165,26 @@ pub fn Job.total(self, stage: Str) -> Work? { @stages.get(stage)?.total }
 // What a stage's items and units have cost, or none if none of its work has been timed.
 pub fn Job.costs(self, stage: Str) -> Costs? { (try @stages.get(stage)).meter.costs() }
 
-pub fn Job.is_complete(self) -> Bool { @stages.all((_, stage) => stage.is_finished()) }
+pub fn Job.is_complete(self) -> Bool {
+  claim result == @every_item_is_done()
+
+  @stages.all((_, stage) => stage.is_finished())
+}
 
 // The fraction done, from 0 to 1. Stages count by their weights, and the work in a stage counts by
 // the time that it takes. It only goes back when a total is revised.
 pub fn Job.fraction(self) -> F64 {
+  claim 0.0 <= result <= 1.0
+  claim (result == 1.0) == @every_item_is_done()
+
   if @is_complete() { 1.0 } else { forecast.fraction(@stages) }
 }
 
 pub fn Job.outlook(self, now: MonotonicTime) -> Outlook {
+  claim (result is :complete) == @every_item_is_done()
+  claim if result is :time_left(left) { 0s <= left.low <= left.high }
+  claim if now - @last_advance() > @options.stall_limit { result is not :time_left(_) }
+
   if @is_complete() { return :complete }
 
   match @timing(now) {
@@ -141,3 +198,29 @@ pub fn Job.outlook(self, now: MonotonicTime) -> Outlook {
     }
   }
 }
+
+// The claims above are written in terms of these definitions, which are never compiled.
+
+pub spec fn Job.every_item_is_done(self) -> Bool {
+  every _, stage in @stages { stage.done.items == stage.total.items }
+}
+
+pub spec fn Job.has_room(self, stage: Str, more: Work) -> Bool {
+  @done(stage) is some(done)
+    and @total(stage) is some(total)
+    and done.items + more.items <= total.items
+    and done.units + more.units <= total.units
+}
+
+// When some work was last reported, or else when the job began.
+pub spec fn Job.last_advance(self) -> MonotonicTime { @stopwatch.last_advance }
+
+spec fn Job.meter(self, stage: Str) -> meter.Meter? { @stages.get(stage)?.meter }
+
+// Whether the job is running, and has been given no time that's later than now.
+pub spec fn Job.is_running_at(self, now: MonotonicTime) -> Bool {
+  not @stopwatch.is_paused and @stopwatch.latest <= now
+}
+
+// Whether all that two jobs know of their stages is the same, including the costs.
+pub spec fn Job.has_same_stages(self, other: Job) -> Bool { identical(@stages, other.stages) }
