@@ -146,12 +146,14 @@ pub fn Job.revise(edit self, stage: Str, total: Work, now: MonotonicTime) fails 
 // Pausing a job that's paused does nothing, and nor does resuming one that isn't.
 pub fn Job.pause(edit self, now: MonotonicTime) {
   claim identical(@stages, old @stages) and @last_advance() == (old self).last_advance()
+  claim @stopwatch.is_paused
 
   @stopwatch.set_paused(true, now)
 }
 
 pub fn Job.resume(edit self, now: MonotonicTime) {
   claim identical(@stages, old @stages) and @last_advance() == (old self).last_advance()
+  claim not @stopwatch.is_paused
 
   @stopwatch.set_paused(false, now)
 }
@@ -182,6 +184,8 @@ pub fn Job.fraction(self) -> F64 {
 
 pub fn Job.outlook(self, now: MonotonicTime) -> Outlook {
   claim (result is :complete) == @every_item_is_done()
+  claim (result is :paused) == (@stopwatch.is_paused and not @every_item_is_done())
+  claim if result is :stalled(waited) { waited > @options.stall_limit }
   claim if result is :time_left(left) { 0s <= left.low <= left.high }
   claim if now - @last_advance() > @options.stall_limit { result is not :time_left(_) }
 

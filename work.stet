@@ -6,6 +6,14 @@ pub type Count = Int where it >= 0
 // bytes.
 pub data Work { items: Count = 0, units: Count = 0 }
 
-pub fn Work.is_empty(self) -> Bool { @items == 0 and @units == 0 }
+pub fn Work.is_empty(self) -> Bool {
+  claim result == (self == Work {})
 
-pub fn Work.fits_in(self, other: Work) -> Bool { @items <= other.items and @units <= other.units }
+  @items == 0 and @units == 0
+}
+
+pub fn Work.fits_in(self, other: Work) -> Bool {
+  claim result == not (@items > other.items or @units > other.units)
+
+  @items <= other.items and @units <= other.units
+}
