@@ -12,16 +12,14 @@ import ./stopwatch { Stopwatch }
 import ./work
 
 pub type Weight = progress.Weight
-
 pub type Count = work.Count
-
 pub type Work = work.Work
 pub type TimeLeft = forecast.TimeLeft
 pub type Costs = meter.Costs
 pub type Seconds = meter.Seconds
 
 // A weight is the stage's expected share of the job's time, relative to the other stages' weights.
-pub data Stage { name: Text, total: Work, weight: progress.Weight = 1 }
+pub data Stage { name: Text, total: Work, weight: Weight = 1 }
 
 pub type Period = Duration where it > 0s
 
@@ -104,7 +102,9 @@ pub fn Job.report(edit self, stage: Str, finished: Work, now: MonotonicTime) fai
     @last_advance() == max(now, old @stopwatch.latest)
   }
 
-  claim if old @stopwatch.is_paused { identical(@meter(stage), (old self).meter(stage)) }
+  claim if old @stopwatch.is_paused {
+    every name: Text { identical(@meter(name), (old self).meter(name)) }
+  }
 
   timing = @timing(now)
   edit found = @stages.get(stage) else fail :unknown_stage(stage)
