@@ -13,3 +13,17 @@
 5. Many tiny files are estimated by what tiny files cost, and not by their bytes.
 6. The fraction done never goes back, unless I revise the totals.
 7. A call that's refused changes nothing.
+
+## Other rules
+- A stage is finished when its items are, even if some of its declared units never came. A job with no items is complete, and a revision can reopen a complete job.
+- A stage with no work has no part in the fraction. Revising a total doesn't change the stage's weight.
+- An unfinished job's fraction is at most 0.999999. Where a stage's costs are in doubt, its fraction is the lowest that they allow.
+- A job warms up until `warm_up` of work has been timed, in stages that are finished or can predict their own time. A stage can once it has been timed for that long, unless it has units left and none have been timed.
+- Any other stage is given as much time for its weight as those take for theirs, from half to double.
+- An empty report isn't progress, and nor is a revision.
+- Work that's reported during a pause is counted but not timed, and the working time since the report before it is dropped too.
+- A report that ends a stall isn't timed, unless the stage's previous report ended one too.
+- The time that a job spends complete, before it's reopened, is treated as a pause.
+- Between reports, the low end of the range counts down to zero, and the high end stays.
+- A time that's earlier than that of the latest progress, pause or resume counts as that time.
+- A time left that's too long for a Duration (36,000 years) is given as the longest one.

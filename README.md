@@ -1,2 +1,69 @@
 # time_remaining
-Estimates when a job of several weighted stages will finish.
+Estimates when a job of several weighted stages will finish. It learns what an item costs (opening a file) apart from what a unit costs (copying a byte), so ten thousand tiny files aren't mistaken for a second's work. It gives a fraction done and a likely range for the time left, or says why it can't.
+
+Add it with `stet add DIR local/time_remaining`, where DIR is this folder.
+
+```stet
+import local/time_remaining { Job, Stage, Work }
+import tasks
+
+fn main() {
+  sizes = List.filled_by(40, i => 1000 + i % 5 * 30_000)
+  total = Work { items: sizes.size, units: sizes.sum() }
+  var job = Job([Stage { name: "copy", total }], Clock.monotonic())
+
+  for size in sizes {
+    _ = tasks.sleep(50ms + size * 1us)  // Copy a file here.
+    job.report("copy", Work { items: 1, units: size }, Clock.monotonic())
+
+    status = match job.outlook(Clock.monotonic()) {
+      :time_left(left) => "{left.low.round_down(1s)} to {left.high.round_up(1s)} left"
+      :warming_up => "warming up"
+      :stalled(waited) => "stalled for {waited}"
+      :paused => "paused"
+      :complete => "complete"
+    }
+
+    Console.print("{(job.fraction() * 100.0).floor()}% {status}")
+  }
+}
+```
+
+demo/main.stet follows a longer job through two stages, a pause, a stall and a revision. `stet build demo/main.stet -o tmp/demo` builds it.
+
+## Calls
+| Call | What it does |
+|-|-|
+| `Job(stages, now, options)` | Starts a job. A `Stage` has a name, a total and a weight, which is your guess at its share of the time (1 by default). `Options` has `stall_limit` (30s) and `warm_up` (2s). |
+| `report(stage, work, now)` | Adds the work finished **since the last report**. A large item's units may be reported in pieces, before the item itself. |
+| `revise(stage, total, now)` | Replaces a stage's total, which includes what's done. |
+| `pause(now)`, `resume(now)` | Stop and restart the job's clock. |
+| `outlook(now)` | Returns `:complete`, `:paused`, `:stalled(waited)`, `:warming_up` or `:time_left(left)`, with `left.low` and `left.high`. |
+| `fraction()` | Returns the fraction done, from 0 to 1. |
+| `costs(stage)` | Returns likely ranges for the seconds per item and per unit. |
+| `done(stage)`, `total(stage)`, `is_complete()` | Read the counts back. |
+
+The first three fail with a `Refusal` for an unknown or duplicate stage, units with no items, or more work done than the total. So if a file has grown, or you find more files, revise the total before you report them.
+
+A Job is a plain value that never reads the clock. Its memory doesn't grow with the number of reports, and a report takes about 0.3 µs.
+
+## Getting good estimates
+- Report at least once in each stall limit, or raise the limit.
+- A wide range means that the work so far says little about what's left, as when only large files have been copied and only tiny ones remain. It narrows once both kinds have been seen.
+- Stages may take turns in any order, and each report is charged the time since the job's previous one. Work that runs side by side all the way, such as reading and writing the same bytes, is best declared as one stage.
+- No range foresees a change of speed. After one, it stretches to cover both the average pace and the recent one.
+
+## What's proved
+- The job is complete, and its fraction is 1, exactly when every stage has done all its declared items. The fraction is always from 0 to 1.
+- A report adds exactly its work to its own stage, and a revision sets its stage's total and changes no other count. Each is refused only for the reasons above, and then changes nothing.
+- A report after a pause of any length leaves the costs just as they'd be with that time cut out (proved.stet). Pausing, resuming and reporting during a pause change no cost.
+- No time left is offered when the last report of any work is older than the stall limit, or while the job is paused.
+- A range for the time left is never negative or upside down.
+- No sum overflows, and no index is out of range.
+
+The floating-point estimates aren't proved. That the predicted seconds and the fraction are neither negative nor NaN is checked on every call, and a panic there would be a bug in this package.
+
+## What's only tested
+- That an estimate is offered at all, and is good. In simulated copies of five mixes of files, with up to heavy jitter, the range holds the true time at least nine times in ten. At a steady speed, its high end is typically under 1.3 times its low end.
+- That the two costs are separated correctly, and that their ranges are never negative.
+- That the fraction never goes back without a revision, and just when a job is called stalled. These are compared with a model on generated calls.
