@@ -29,11 +29,11 @@ pub fn fraction(stages: Map<Text, Progress>) -> F64 {
 // can't predict its own time is given as much for its weight as the others take for theirs.
 pub fn seconds_left(stages: Map<Text, Progress>, warm_up: Duration) -> Seconds? {
   var left = Seconds { low: 0.0, high: 0.0 }, known = left
-  var timed = 0.0, known_weight = 0.0, unknown_weight = 0.0
+  var timed = 0s, known_weight = 0.0, unknown_weight = 0.0
   for _, stage in stages {
     weight = F64(stage.weight)
     if stage.whole_time(warm_up) is some(whole) {
-      timed += stage.meter.seconds_timed()
+      timed += stage.meter.timed
       known = known.plus(whole)
       known_weight += weight
     }
@@ -45,7 +45,7 @@ pub fn seconds_left(stages: Map<Text, Progress>, warm_up: Duration) -> Seconds? 
     }
   }
 
-  if timed < warm_up.float_seconds() { return none }
+  if timed < warm_up { return none }
   left.plus(known.times(unknown_weight / known_weight).widened(weight_doubt))
 }
 

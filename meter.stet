@@ -41,6 +41,7 @@ pub type Meter {
   samples: List<Sample> = [],  // The last one is still growing.
   is_between_items: Bool = false,
   all: Sample = Sample {},
+  pub readonly timed: Duration = 0s,  // The same as all.seconds, but without rounding errors.
   recent: Sample = Sample {},
   reports: F64 = 0.0,
   longest_gap: Duration = 0s,
@@ -56,6 +57,7 @@ pub fn Meter.record(edit self, work: Work, elapsed: Duration) {
   @add_to_history(sample)
   @is_between_items = work.items > 0
   @all = @all.plus(sample)
+  @timed += elapsed
   @recent = @faded_recent(sample.seconds).plus(sample)
   @reports += 1.0
   @longest_gap = max(@longest_gap, elapsed)
@@ -99,8 +101,6 @@ pub fn Meter.costs(self) -> Costs? {
     per_unit: if @all.units > 0.0 { @seconds_for(found, Sample { units: 1.0 }) } else { none },
   }
 }
-
-pub fn Meter.seconds_timed(self) -> F64 { @all.seconds }
 
 // How long some work takes at the average pace so far, or none if nothing has been timed.
 pub fn Meter.average_time(self, work: Work) -> Seconds? {

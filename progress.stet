@@ -70,7 +70,7 @@ fn Progress.least_fraction(self) -> F64 {
 
 // How long the rest of the stage should take, or none if it can't tell yet.
 pub fn Progress.time_left(self, warm_up: Duration) -> Seconds? {
-  if @meter.seconds_timed() < warm_up.float_seconds() { return none }
+  if @meter.timed < warm_up { return none }
   @meter.predict(@left())
 }
 

@@ -175,6 +175,12 @@ test "a job warms up until enough work has been timed" {
   expect job.outlook(at(2s)) is :time_left(_)
 }
 
+test "a warm-up ends on time, even if its seconds don't add up exactly as floats" {
+  var job = copy_job(100, 0)
+  for tick in 1..=10 { job.report("copy", Work { items: 1 }, at(tick * 200ms)) }
+  expect job.outlook(at(2s)) is :time_left(_)
+}
+
 test "a steady job gets a narrow range, which follows its totals" {
   var job = steady_job()
   expect job.predicts(10s, 90s, 1.21)
