@@ -22,8 +22,8 @@
 - Any other stage is given as much time for its weight as those take for theirs, from half to double.
 - An empty report isn't progress, and nor is a revision.
 - Work that's reported during a pause is counted but not timed, and the working time since the report before it is dropped too.
-- A report that ends a stall isn't timed, unless the stage's previous report ended one too.
-- The time that a job spends complete, before it's reopened, is treated as a pause.
+- A report that ends a stall isn't timed, unless the stage's previous report outside a pause ended one too.
+- The time that a job spends complete, before it's reopened, is treated as a pause, and the working time since its last report is dropped too.
 - Between reports, the low end of the range counts down to zero, and the high end stays.
 - A time that's earlier than that of the latest progress, pause or resume counts as that time.
 - A time left that's too long for a Duration (36,000 years) is given as the longest one.

@@ -106,12 +106,15 @@ pub fn Job.report(edit self, stage: Str, finished: Work, now: MonotonicTime) fai
     every name: Text { identical(@meter(name), (old self).meter(name)) }
   }
 
-  timing = @timing(now)
-  edit found = @stages.get(stage) else fail :unknown_stage(stage)
+  found = @stages.get(stage) else fail :unknown_stage(stage)
   if not finished.fits_in(found.left()) { fail :exceeds_total(stage) }
   if finished.is_empty() { return }
 
-  found.advance(finished, timing)
+  // A complete job is idle, though its last units may still come in. The first test is only there
+  // to spare most reports a look at every stage.
+  is_idle = found.is_finished() and @is_complete()
+  timing = if is_idle { Timing.in_pause } else { @timing(now) }
+  @stages[stage].advance(finished, timing)
   @stopwatch.mark_advance(now)
 }
 

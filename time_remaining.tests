@@ -1,7 +1,7 @@
 fn at(offset: Duration) -> MonotonicTime { MonotonicTime.distant_past() + offset }
 
-fn copy_job(items: Int, units: Int) -> Job {
-  Job([Stage { name: "copy", total: Work { items, units } }], at(0s))
+fn copy_job(items: Int, units: Int, options: Options = Options {}) -> Job {
+  Job([Stage { name: "copy", total: Work { items, units } }], at(0s), options)
 }
 
 test "a job is complete when the items of every stage are done" {
@@ -153,6 +153,33 @@ test "outages don't change the speed" {
   expect job.item_costs("copy", 1.0)
 }
 
+test "a report in a pause doesn't make the next outage count as work" {
+  var job = steady_job()
+  job.pause(at(10s))
+  job.report("copy", Work { items: 1 }, at(each(11s, 1h)))
+  job.resume(at(1h))
+  job.report("copy", Work { items: 1 }, at(2h))
+  expect job.item_costs("copy", 1.0)
+}
+
+test "a report in a pause doesn't break a run of slow items" {
+  var job = copy_job(100, 0)
+  job.report("copy", Work { items: 1 }, at(1m))
+  job.pause(at(1m))
+  job.report("copy", Work { items: 1 }, at(2m))
+  job.resume(at(2m))
+  job.report("copy", Work { items: 1 }, at(3m))
+  expect job.item_costs("copy", 60.0)
+}
+
+test "units that come in after a job is complete aren't charged for the wait" {
+  var job = copy_job(1, 10)
+  job.report("copy", Work { items: 1, units: 9 }, at(1s))
+  before = job.costs("copy")
+  job.report("copy", Work { units: 1 }, at(20s))
+  expect job.done("copy") == Work { items: 1, units: 10 } and job.costs("copy") == before
+}
+
 test "items that all outlast the stall limit are still timed" {
   var job = copy_job(100, 0)
   for minute in 1..=3 { job.report("copy", Work { items: 1 }, at(minute * 1m)) }
@@ -179,6 +206,25 @@ test "a warm-up ends on time, even if its seconds don't add up exactly as floats
   var job = copy_job(100, 0)
   for tick in 1..=10 { job.report("copy", Work { items: 1 }, at(tick * 200ms)) }
   expect job.outlook(at(2s)) is :time_left(_)
+}
+
+test "a caller's warm-up is obeyed" {
+  warm_up = each(2us, 500ms, 20s)
+  var job = copy_job(100, 0, Options { warm_up })
+  job.report("copy", Work { items: 1 }, at(warm_up - 1us))
+  expect job.outlook(at(warm_up)) == :warming_up
+  job.report("copy", Work { items: 1 }, at(warm_up))
+  expect job.outlook(at(warm_up)) is :time_left(_)
+}
+
+test "a caller's stall limit decides when a job is stalled, and which reports are timed" {
+  stall_limit = each(1ms, 5s, 1h)
+  var job = copy_job(100, 0, Options { stall_limit, warm_up: 1us })
+  job.report("copy", Work { items: 1 }, at(stall_limit))
+  expect job.outlook(at(stall_limit * 2)) is :time_left(_)
+  expect job.outlook(at(stall_limit * 2 + 1us)) == :stalled(stall_limit + 1us)
+  job.report("copy", Work { items: 1 }, at(stall_limit * 2 + 1us))
+  expect job.item_costs("copy", stall_limit.float_seconds())
 }
 
 test "a steady job gets a narrow range, which follows its totals" {

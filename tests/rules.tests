@@ -1,9 +1,15 @@
 // Puts a job through generated calls, beside a plain model of SPEC.md's rules.
 import time_remaining { Job, Options, Stage, Work }
 
-const stall_limit = 30s
-
 type Name = scan | copying
+
+// Each period is also the length of a Wait, so that the calls often land right on it.
+table Setting | stall_limit: Duration | warm_up: Duration {
+  usual       | 30s                   | 2s
+  hasty       | 1s                    | 1us
+  wary        | 7s                    | 30s
+  patient     | 8760h                 | 7s
+}
 
 table Wait | length: Duration {
   instant  | 0s
@@ -24,13 +30,14 @@ table Amount | count: Int {
 // A revision's amounts are what's left to do.
 type Call = report(Name, Amount, Amount) | revise(Name, Amount, Amount) | pause | resume
 
-fn new_job(items: Int, units: Int) -> Job {
+fn new_job(items: Int, units: Int, setting: Setting) -> Job {
   stages = [
     Stage { name: "scan", total: Work { items } },
     Stage { name: "copying", total: Work { items, units }, weight: 4 },
   ]
 
-  Job(stages, MonotonicTime.distant_past(), Options { stall_limit })
+  options = Options { stall_limit: setting.stall_limit, warm_up: setting.warm_up }
+  Job(stages, MonotonicTime.distant_past(), options)
 }
 
 fn revised(done: Work, items: Amount, units: Amount) -> Work {
@@ -56,15 +63,36 @@ fn make(edit job: Job, call: Call, now: MonotonicTime) -> Bool {
   true
 }
 
+data ModelStage {
+  total: Work,
+  done: Work = Work {},
+  timed: Duration = 0s,
+  has_timed_units: Bool = false,
+  ended_stall: Bool = false,  // Whether its last report outside a pause did.
+}
+
+fn ModelStage.is_finished(self) -> Bool { @done.items == @total.items }
+
 data Model {
-  done: List<Work>,
-  total: List<Work>,
+  setting: Setting,
+  stages: List<ModelStage>,
   is_paused: Bool = false,
   since_advance: Duration = 0s,
   unexcused: Duration = 0s,  // The part of since_advance when it had work, and wasn't paused.
 }
 
-fn Model.is_complete(self) -> Bool { [0, 1].all(i => @done[i].items == @total[i].items) }
+fn Model.is_complete(self) -> Bool { @stages.all(stage => stage.is_finished()) }
+
+fn Model.is_warm(self) -> Bool {
+  var timed = 0s
+  for stage in @stages {
+    knows_units = stage.has_timed_units or stage.done.units == stage.total.units
+    can_predict = stage.timed >= @setting.warm_up and knows_units
+    if stage.is_finished() or can_predict { timed += stage.timed }
+  }
+
+  timed >= @setting.warm_up
+}
 
 fn Model.wait(edit self, length: Duration) {
   @since_advance += length
@@ -75,19 +103,30 @@ fn Model.wait(edit self, length: Duration) {
 fn Model.make(edit self, call: Call) -> Bool {
   match call {
     :report(name, items, units) => {
-      done = revised(@done[Int(name)], items, units)
-      total = @total[Int(name)]
-      if done.items > total.items or done.units > total.units { return false }
-      @done[Int(name)] = done
-      if items != :zero or units != :zero {
-        @since_advance = 0s
-        @unexcused = 0s
+      is_working = not @is_paused and not @is_complete()
+      edit stage = @stages[Int(name)]
+      done = revised(stage.done, items, units)
+      if done.items > stage.total.items or done.units > stage.total.units { return false }
+      if done == stage.done { return true }
+
+      stage.done = done
+      if is_working {
+        ends_stall = @unexcused > @setting.stall_limit
+        if stage.ended_stall or not ends_stall {
+          stage.timed += @unexcused
+          if units != :zero { stage.has_timed_units = true }
+        }
+
+        stage.ended_stall = ends_stall
       }
+
+      @since_advance = 0s
+      @unexcused = 0s
     }
     :revise(name, items, units) => {
-      total = revised(@done[Int(name)], items, units)
+      total = revised(@stages[Int(name)].done, items, units)
       if total.items == 0 and total.units > 0 { return false }
-      @total[Int(name)] = total
+      @stages[Int(name)].total = total
       if @is_complete() { @unexcused = 0s }
     }
     :pause => @is_paused = true
@@ -97,10 +136,18 @@ fn Model.make(edit self, call: Call) -> Bool {
   true
 }
 
-test "the rules hold after any calls" (is_large: Bool, steps: List<(Wait, Call)>) {
+test "the rules hold after any calls" (
+  setting: Setting,
+  is_large: Bool,
+  steps: List<(Wait, Call)>,
+) {
   (items, units) = if is_large { (1 << 55, 1 << 55) } else { (8, 50) }
-  var job = new_job(items, units), now = MonotonicTime.distant_past()
-  var model = Model { done: [Work {}, Work {}], total: [Work { items }, Work { items, units }] }
+  var job = new_job(items, units, setting), now = MonotonicTime.distant_past()
+  var model = Model {
+    setting,
+    stages: [ModelStage { total: Work { items } }, ModelStage { total: Work { items, units } }],
+  }
+
   for (wait, call) in steps {
     now += wait.length
     model.wait(wait.length)
@@ -113,10 +160,12 @@ test "the rules hold after any calls" (is_large: Bool, steps: List<(Wait, Call)>
     expect call is :revise(_, _, _) or job.fraction() >= before.fraction()
     expect_outlook(job, model, now)
     for name in Name.all {
-      expect job.done(name.name) == model.done[Int(name)]
-      expect job.total(name.name) == model.total[Int(name)]
+      stage = model.stages[Int(name)]
+      expect job.done(name.name) == stage.done and job.total(name.name) == stage.total
+      expect (job.costs(name.name) is none) == (stage.timed == 0s)
       costs = job.costs(name.name) else continue
       expect 0.0 <= costs.per_item.low <= costs.per_item.high < F64.infinity()
+      expect (costs.per_unit is not none) == stage.has_timed_units
       if costs.per_unit is some(cost) { expect 0.0 <= cost.low <= cost.high < F64.infinity() }
     }
   }
@@ -128,19 +177,20 @@ fn expect_outlook(job: Job, model: Model, now: MonotonicTime) {
     expect outlook == :complete
   } else if model.is_paused {
     expect outlook == :paused
-  } else if model.unexcused > stall_limit {
+  } else if model.unexcused > model.setting.stall_limit {
     expect outlook == :stalled(model.unexcused)
-  } else if outlook is :time_left(left) {
-    expect model.since_advance <= stall_limit and 0s <= left.low <= left.high
-  } else {
+  } else if model.since_advance > model.setting.stall_limit or not model.is_warm() {
     expect outlook == :warming_up
+  } else {
+    expect outlook is :time_left(left) and 0s <= left.low <= left.high
   }
 }
 
 test "pauses between any calls change no cost" (
+  setting: Setting,
   steps: List<(Wait, Wait, Wait, Name, Amount, Amount)>,
 ) {
-  var plain = new_job(1 << 55, 1 << 55), paused = copy plain
+  var plain = new_job(1 << 55, 1 << 55, setting), paused = copy plain
   var now = MonotonicTime.distant_past(), lost = 0s
   for (before, pause, after, name, items, units) in steps {
     now += before.length
