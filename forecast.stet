@@ -28,9 +28,13 @@ pub fn fraction(stages: Map<Text, Progress>) -> F64 {
 // The time left as of the last report, or none if too little work has been timed. A stage that
 // can't predict its own time is given as much for its weight as the others take for theirs.
 pub fn seconds_left(stages: Map<Text, Progress>, warm_up: Duration) -> Seconds? {
+  claim if result is not none { micros_timed(stages.entry_list()) >= warm_up.micros() }
+
   var left = Seconds { low: 0.0, high: 0.0 }, known = left
   var timed = 0s, known_weight = 0.0, unknown_weight = 0.0
   for _, stage in stages {
+    invariant timed.micros() + micros_timed(_rest.entry_list()) <= micros_timed(stages.entry_list())
+
     weight = F64(stage.weight)
     if stage.whole_time(warm_up) is some(whole) {
       timed += stage.meter.timed
@@ -47,6 +51,10 @@ pub fn seconds_left(stages: Map<Text, Progress>, warm_up: Duration) -> Seconds? 
 
   if timed < warm_up { return none }
   left.plus(known.times(unknown_weight / known_weight).widened(weight_doubt))
+}
+
+pub spec fn micros_timed(stages: [MapEntry<Text, Progress>]) -> Int {
+  stages.sum(stage => stage.value.meter.timed.micros())
 }
 
 // The time since the last report may have gone into the work that's left, or may have been lost, so

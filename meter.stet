@@ -47,6 +47,7 @@ pub type Meter {
   longest_gap: Duration = 0s,
   fit: Fit? = none,
 }
+  claim @timed >= 0s
 
 pub fn Meter.new() -> Meter { Meter {} }
 

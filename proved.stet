@@ -25,3 +25,56 @@ pub fn pause_is_cut_out(
   unbroken.report(stage, finished, reported_at - (resumed_at - paused_at)) catch _ {}
   proof_only(paused.has_same_stages(unbroken))
 }
+
+// A job that goes quiet after a report is stalled just when its running time, on both sides of a
+// pause, passes the caller's limit.
+pub fn silence_is_a_stall(
+  job: Job,
+  stage: Str,
+  finished: Work,
+  reported_at: MonotonicTime,
+  paused_at: MonotonicTime,
+  resumed_at: MonotonicTime,
+  now: MonotonicTime,
+) -> ProofOnly<Bool> {
+  proved require job.is_running_at(reported_at)
+  require reported_at <= paused_at <= resumed_at <= now, not finished.is_empty()
+
+  claim result
+
+  var quiet = copy job
+  quiet.report(stage, finished, reported_at) catch _ { return proof_only(true) }
+  quiet.pause(paused_at)
+  quiet.resume(resumed_at)
+  ran = (paused_at - reported_at) + (now - resumed_at)
+  is_stalled = quiet.outlook(now) == :stalled(ran)
+  proof_only(is_stalled == (ran > job.stall_limit() and not quiet.every_item_is_done()))
+}
+
+// One outage is never timed as work, even if there was a report in a pause before it.
+pub fn outage_changes_no_cost(
+  job: Job,
+  stage: Str,
+  on_time: Work,
+  in_pause: Work,
+  late: Work,
+  reported_at: MonotonicTime,
+  resumed_at: MonotonicTime,
+  now: MonotonicTime,
+) -> ProofOnly<Bool> {
+  proved require job.is_running_at(reported_at) and job.waited(reported_at) <= job.stall_limit()
+  proved require now - resumed_at > job.stall_limit()
+  require reported_at <= resumed_at, not on_time.is_empty()
+
+  claim result
+
+  var before = copy job
+  before.report(stage, on_time, reported_at) catch _ { return proof_only(true) }
+
+  var after = copy before
+  after.pause(reported_at)
+  after.report(stage, in_pause, resumed_at) catch _ {}
+  after.resume(resumed_at)
+  after.report(stage, late, now) catch _ {}
+  proof_only(after.has_same_costs(before))
+}

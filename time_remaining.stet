@@ -58,6 +58,7 @@ Refusal is Shown {
 
 // A Job never reads the clock. Each call takes the time, which is usually `Clock.monotonic()`.
 pub type Job { options: Options, stages: Map<Text, Progress>, stopwatch: Stopwatch }
+  claim every pub method { @options == old @options }
 
 pub fn Job.new(stages: [Stage], now: MonotonicTime, options: Options = Options {}) -> Job
     fails Refusal {
@@ -68,6 +69,9 @@ pub fn Job.new(stages: [Stage], now: MonotonicTime, options: Options = Options {
   }
 
   claim if succeeds { result.last_advance() == now and result.options == options }
+  claim if succeeds {
+    not result.stopwatch.is_paused and result.is_waiting_from(now, 0s)
+  }
 
   var by_name = Map<Text, Progress>()
   for stage in stages {
@@ -99,8 +103,10 @@ pub fn Job.report(edit self, stage: Str, finished: Work, now: MonotonicTime) fai
   claim every name: Text { @total(name) == (old self).total(name) }
   claim every name: Text { name == stage or @done(name) == (old self).done(name) }
   claim if succeeds and not finished.is_empty() {
-    @last_advance() == max(now, old @stopwatch.latest)
+    @last_advance() == max(now, old @stopwatch.latest) and @is_waiting_from(@last_advance(), 0s)
   }
+
+  claim @stopwatch.is_paused == old @stopwatch.is_paused
 
   claim if old @stopwatch.is_paused {
     every name: Text { identical(@meter(name), (old self).meter(name)) }
@@ -135,6 +141,12 @@ pub fn Job.revise(edit self, stage: Str, total: Work, now: MonotonicTime) fails 
   claim every name: Text { name == stage or @total(name) == (old self).total(name) }
   claim every name: Text { @done(name) == (old self).done(name) }
   claim @last_advance() == (old self).last_advance()
+  claim @stopwatch.is_paused == old @stopwatch.is_paused
+  claim if succeeds and (old self).every_item_is_done() {
+    @is_waiting_from(max(now, old @stopwatch.latest), 0s)
+  } else {
+    @stopwatch == old @stopwatch
+  }
 
   was_complete = @is_complete()
   edit found = @stages.get(stage) else fail :unknown_stage(stage)
@@ -150,6 +162,7 @@ pub fn Job.revise(edit self, stage: Str, total: Work, now: MonotonicTime) fails 
 pub fn Job.pause(edit self, now: MonotonicTime) {
   claim identical(@stages, old @stages) and @last_advance() == (old self).last_advance()
   claim @stopwatch.is_paused
+  claim @is_waiting_from(max(now, old @stopwatch.latest), (old self).waited(now))
 
   @stopwatch.set_paused(true, now)
 }
@@ -157,6 +170,7 @@ pub fn Job.pause(edit self, now: MonotonicTime) {
 pub fn Job.resume(edit self, now: MonotonicTime) {
   claim identical(@stages, old @stages) and @last_advance() == (old self).last_advance()
   claim not @stopwatch.is_paused
+  claim @is_waiting_from(max(now, old @stopwatch.latest), (old self).waited(now))
 
   @stopwatch.set_paused(false, now)
 }
@@ -188,7 +202,15 @@ pub fn Job.fraction(self) -> F64 {
 pub fn Job.outlook(self, now: MonotonicTime) -> Outlook {
   claim (result is :complete) == @every_item_is_done()
   claim (result is :paused) == (@stopwatch.is_paused and not @every_item_is_done())
-  claim if result is :stalled(waited) { waited > @options.stall_limit }
+  claim (result is :stalled(_))
+    == (@waited(now) > @options.stall_limit
+      and not @stopwatch.is_paused
+      and not @every_item_is_done())
+  claim if result is :stalled(waited) { waited == @waited(now) and waited > @options.stall_limit }
+  claim if result is :time_left(_) {
+    forecast.micros_timed(@stages.entry_list()) >= @options.warm_up.micros()
+  }
+
   claim if result is :time_left(left) { 0s <= left.low <= left.high }
   claim if now - @last_advance() > @options.stall_limit { result is not :time_left(_) }
 
@@ -222,6 +244,18 @@ pub spec fn Job.has_room(self, stage: Str, more: Work) -> Bool {
 // When some work was last reported, or else when the job began.
 pub spec fn Job.last_advance(self) -> MonotonicTime { @stopwatch.last_advance }
 
+// How long the job has run without advancing.
+pub spec fn Job.waited(self, now: MonotonicTime) -> Duration { @stopwatch.working_time(now) }
+
+// Whether the job's clock stands at start, with so_far of waiting that grows unless it's paused.
+spec fn Job.is_waiting_from(self, start: MonotonicTime, so_far: Duration) -> Bool {
+  @stopwatch.latest == start and every now: MonotonicTime {
+    @waited(now) == if @stopwatch.is_paused { so_far } else { so_far + max(now - start, 0s) }
+  }
+}
+
+pub spec fn Job.stall_limit(self) -> Duration { @options.stall_limit }
+
 spec fn Job.meter(self, stage: Str) -> meter.Meter? { @stages.get(stage)?.meter }
 
 // Whether the job is running, and has been given no time that's later than now.
@@ -231,3 +265,7 @@ pub spec fn Job.is_running_at(self, now: MonotonicTime) -> Bool {
 
 // Whether all that two jobs know of their stages is the same, including the costs.
 pub spec fn Job.has_same_stages(self, other: Job) -> Bool { identical(@stages, other.stages) }
+
+pub spec fn Job.has_same_costs(self, other: Job) -> Bool {
+  every name: Text { identical(@meter(name), other.meter(name)) }
+}
