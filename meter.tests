@@ -52,3 +52,11 @@ test "after a change of pace, the range runs from the average pace to the new on
   expect meter.per_item().low.is_near(90.0 / 700.0, 1e-9)
   expect meter.per_item().high.is_near(0.3, 0.001)
 }
+
+test "after speeding up, the range runs from the new pace to the average one" {
+  var meter = Meter()
+  for _ in 0..200 { meter.record(Work { items: 1 }, 300ms) }
+  for _ in 0..400 { meter.record(Work { items: 1 }, 100ms) }
+  expect meter.per_item().low.is_near(0.1, 0.001)
+  expect meter.per_item().high.is_near(100.0 / 600.0, 1e-9)
+}

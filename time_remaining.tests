@@ -194,6 +194,12 @@ fn Job.predicts(self, now: Duration, truth: Duration, factor: F64) -> Bool {
     and left.high.float_seconds() <= truth.float_seconds() * factor
 }
 
+// Whether the range runs from low to high, to within 10 ms.
+fn Job.offers(self, now: Duration, low: Duration, high: Duration) -> Bool {
+  :time_left(left) = @outlook(at(now)) else return false
+  -10ms <= left.low - low <= 10ms and -10ms <= left.high - high <= 10ms
+}
+
 test "a job warms up until enough work has been timed" {
   var job = copy_job(100, 0)
   job.report("copy", Work { items: 1 }, at(2s - 1us))
@@ -267,6 +273,44 @@ test "a stage that hasn't started is predicted from its weight, and later from i
   expect job.predicts(70s, 240s, 1.2)
 }
 
+test "a stage that's predicted from its weight is only given time for the part that's left" {
+  total = Work { items: 100 }
+  var job = Job([Stage { name: "scan", total }, Stage { name: "copy", total, weight: 4 }], at(0s))
+  job.report("scan", total, at(10s))
+  expect job.offers(10s, 20s, 80s)
+
+  // This is too quick to warm the stage up, so its weight is still all that there is to go by.
+  job.report("copy", Work { items: 75 }, at(11s))
+  expect job.offers(11s, 5s, 20s)
+}
+
+test "a stage that's under way lends its whole time, done and left, to one that hasn't started" {
+  total = Work { items: 100 }
+  stages = [Stage { name: "scan", total, weight: 2 }, Stage { name: "copy", total, weight: 200 }]
+  var job = Job(stages, at(0s))
+  for tick in 1..=50 { job.report("scan", Work { items: 1 }, at(tick * 100ms)) }
+
+  // The scan has taken 5s, and has 5s left, give or take a factor of 1.12.
+  expect job.offers(5s, 477.68s, 2125.6s)
+}
+
+test "the range stretches to cover a change of speed, either way" {
+  gap = each(100ms, 900ms)
+  var job = copy_job(1000, 0)
+  for i in 1..=600 { job.report("copy", Work { items: 1 }, at(i * 300ms)) }
+  for i in 1..=300 { job.report("copy", Work { items: 1 }, at(180s + i * gap)) }
+
+  now = 180s + 300 * gap
+  expect job.predicts(now, 100 * gap, 4.0)
+  expect job.predicts(now, now / 9, 4.0)  // This is at the average pace.
+}
+
+test "between reports, the low end counts down and the high end stays" {
+  job = steady_job()
+  :time_left(first) = job.outlook(at(10s)) else panic("the job has warmed up")
+  expect job.offers(17s, first.low - 7s, first.high)
+}
+
 test "stages that are each too short to warm up still add up to an estimate" {
   var job = Job(List.filled_by(10, i => Stage { name: "{i}", total: Work { items: 1 } }), at(0s))
   for i in 0..4 { job.report("{i}", Work { items: 1 }, at((i + 1) * 1s)) }
@@ -329,6 +373,30 @@ test "the fraction counts time, and not items or bytes" {
   }
 
   expect job.fraction().is_near(30.0 / 200.0, 1e-6)
+}
+
+test "while the costs are in doubt, the fraction is the lowest that they allow" {
+  // The files so far are all alike, so either cost might explain the time, if any has passed. They
+  // are a tenth of the items, and either a hundredth or half of the units.
+  (units, lowest) = each((10, 0.01), (500, 0.1))
+  gap = each(0s, 1s)
+  var job = copy_job(100, 10_000)
+  for i in 1..=10 { job.report("copy", Work { items: 1, units }, at(i * gap)) }
+  expect job.fraction().is_near(lowest, 1e-9)
+}
+
+test "the fraction is held level when newer costs would lower it, until a revision" {
+  // Only items seem to cost anything at first, but then the units turn out to be slow.
+  var job = copy_job(10, 1000)
+  for i in 1..=5 {
+    job.report("copy", Work { items: 1, units: i % 2 }, at(i * 1s))
+  }
+
+  before = job.fraction()
+  job.report("copy", Work { items: 1, units: 10 }, at(25s))
+  expect before > 0.49 and job.fraction() == before
+  job.revise("copy", Work { items: 10, units: 1000 }, at(25s))
+  expect job.fraction() < 0.1
 }
 
 test "the fraction stays under 1 while one item is left, however small its part" {

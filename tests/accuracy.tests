@@ -94,3 +94,28 @@ test "the range is narrow when the speed is steady" {
 test "the range stays useful with some jitter" {
   expect score(each(:shuffled, :small_first, :all_alike, :one_huge), 0.2).width < 1.5
 }
+
+type Cost = Int where 1 <= it <= 10_000
+
+// Nothing here is noisy, so a range that misses, or a fraction that runs ahead, was too sure.
+test "exact costs are never ruled out, in any order of files" (
+  item_ms: Cost,
+  unit_us: Cost,
+  sizes: List<u8>,
+) {
+  times = sizes.map(size => item_ms * 1ms + Int(size) * unit_us * 1us)
+  var whole = 0s, elapsed = 0s
+  for time in times { whole += time }
+
+  start = MonotonicTime.distant_past()
+  total = Work { items: sizes.size, units: sizes.sum(size => Int(size)) }
+  var job = Job([Stage { name: "copy", total }], start)
+  for index, size in sizes {
+    elapsed += times[index]
+    job.report("copy", Work { items: 1, units: size }, start + elapsed)
+    expect job.fraction() <= elapsed.float_seconds() / whole.float_seconds() + 1e-6
+    if job.outlook(start + elapsed) is :time_left(left) {
+      expect left.low <= whole - elapsed <= left.high
+    }
+  }
+}
