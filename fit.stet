@@ -9,10 +9,14 @@ import ./work { Work }
 pub data Sample { items: F64 = 0.0, units: F64 = 0.0, seconds: F64 = 0.0 }
 
 pub fn Sample.of(work: Work, elapsed: Duration = 0s) -> Sample {
+  claim if elapsed >= 0s { result.has_no_minus() }
+
   Sample { items: F64(work.items), units: F64(work.units), seconds: elapsed.float_seconds() }
 }
 
 pub fn Sample.plus(self, other: Sample) -> Sample {
+  claim if @has_no_minus() and other.has_no_minus() { result.has_no_minus() }
+
   Sample {
     items: @items + other.items,
     units: @units + other.units,
@@ -24,6 +28,8 @@ pub fn Sample.plus(self, other: Sample) -> Sample {
 pub data Rates { per_item: F64, per_unit: F64 }
 
 pub fn Rates.seconds_for(self, work: Sample) -> F64 {
+  claim if @has_no_minus() and work.has_no_minus() { has_no_minus(result) }
+
   @per_item * work.items + @per_unit * work.units
 }
 
@@ -40,8 +46,17 @@ const least_doubt = 1e-9
 
 // Returns none if the samples hold no time. No item's overhead is taken to exceed overhead_limit.
 pub fn fit(samples: [Sample], overhead_limit: F64) -> Fit? {
+  claim if has_no_minus(overhead_limit) and every sample in samples { sample.has_no_minus() } {
+    if result is some(found) { found.has_no_minus() }
+  }
+
   var total = Sample {}
-  for sample in samples { total = total.plus(sample) }
+  for at, sample in samples {
+    invariant if every earlier in samples[..at] { earlier.has_no_minus() } { total.has_no_minus() }
+
+    total = total.plus(sample)
+  }
+
   if total.seconds == 0.0 { return none }
 
   Line { slope, slope_doubt, noise } = regress(samples, total)
@@ -60,7 +75,7 @@ pub fn fit(samples: [Sample], overhead_limit: F64) -> Fit? {
   }
 
   largest_share = min(overhead_limit * total.items / total.seconds, 1.0)
-  share = slope.clamp(0.0, largest_share)
+  share = min(max(slope, 0.0), largest_share)
   Fit {
     item_heavy: split(total, min(share + slope_doubt, largest_share)),
     unit_heavy: split(total, max(share - slope_doubt, 0.0)),
@@ -97,6 +112,8 @@ data Line { slope: F64, slope_doubt: F64, noise: F64 }
 // Least squares, with each sample weighted by the inverse of its size. Without those weights, a
 // sample that was merely fast would pass for one with a different mix, and flatten the slope.
 fn regress(samples: [Sample], total: Sample) -> Line {
+  claim not (result.slope_doubt <= 0.0)
+
   // Two samples fit any two costs exactly, and so say nothing of how far to trust them.
   if samples.size <= 2 { return Line { slope: 0.5, slope_doubt: 1.0, noise: 0.0 } }
 
@@ -129,4 +146,18 @@ fn noise_around(points: [Point], slope: F64) -> F64 {
   freedom = F64(points.size - 2)
   students_t = 2.0 + 2.5 / freedom + 8.0 / freedom.powi(3)  // This is within 3% of the tables.
   students_t * (squares / freedom).sqrt()
+}
+
+// Whether a number isn't negative, or even -0.0, which would give a quotient a minus sign. NaN
+// passes, so no proof here rules that out.
+pub spec fn has_no_minus(x: F64) -> Bool { not (x < 0.0 or 1.0 / x < 0.0) }
+
+pub spec fn Sample.has_no_minus(self) -> Bool {
+  has_no_minus(@items) and has_no_minus(@units) and has_no_minus(@seconds)
+}
+
+pub spec fn Rates.has_no_minus(self) -> Bool { has_no_minus(@per_item) and has_no_minus(@per_unit) }
+
+pub spec fn Fit.has_no_minus(self) -> Bool {
+  @item_heavy.has_no_minus() and @unit_heavy.has_no_minus()
 }

@@ -2,7 +2,7 @@
 //
 // The balance between the costs comes from the stage's whole history, since it takes varied work to
 // see it. The pace comes from recent work too, since it may have changed.
-import ./fit { Fit, Rates, Sample }
+import ./fit { Fit, Rates, Sample, has_no_minus }
 import ./work { Work }
 
 // When there are this many samples, neighbors are merged.
@@ -37,6 +37,13 @@ pub fn Seconds.widened(self, factor: F64) -> Seconds {
 // per_unit is none until some units have been timed.
 pub data Costs { per_item: Seconds, per_unit: Seconds? }
 
+// Whether no range is negative or upside down.
+pub spec fn Costs.is_sound(self) -> Bool {
+  @per_item.is_sound() and if @per_unit is some(range) { range.is_sound() }
+}
+
+spec fn Seconds.is_sound(self) -> Bool { not (@low < 0.0 or @high < 0.0 or @high < @low) }
+
 pub type Meter {
   samples: List<Sample> = [],  // The last one is still growing.
   is_between_items: Bool = false,
@@ -47,7 +54,11 @@ pub type Meter {
   longest_gap: Duration = 0s,
   fit: Fit? = none,
 }
-  claim @timed >= 0s
+  claim @timed >= 0s and @longest_gap >= 0s
+  claim @samples.size <= max_samples
+  claim every sample in @samples { sample.has_no_minus() }
+  claim @recent.has_no_minus()
+  claim if @fit is some(found) { found.has_no_minus() }
 
 pub fn Meter.new() -> Meter { Meter {} }
 
@@ -70,6 +81,8 @@ pub fn Meter.record(edit self, work: Work, elapsed: Duration) {
 // A sample ends only where an item does, so that it holds both the item and its overhead. Reports
 // that arrive together stay together, since the first of them carries the time for all.
 fn Meter.add_to_history(edit self, sample: Sample) {
+  proved require sample.has_no_minus()
+
   shortest = max(shortest_sample_seconds, @all.seconds * shortest_sample_part)
   can_end = @is_between_items and sample.seconds > 0.0
   if edit @samples.last() is some(last) and not (can_end and last.seconds >= shortest) {
@@ -85,8 +98,10 @@ fn Meter.add_to_history(edit self, sample: Sample) {
 }
 
 fn Meter.faded_recent(self, seconds: F64) -> Sample {
+  claim result.has_no_minus()
+
   half_life = max(shortest_half_life_seconds, @all.seconds * half_life_part)
-  kept = (-seconds / half_life).exp2()
+  kept = (-seconds / half_life).exp2().abs()  // The prover can't see that a power is positive.
   Sample {
     items: @recent.items * kept,
     units: @recent.units * kept,
@@ -96,6 +111,8 @@ fn Meter.faded_recent(self, seconds: F64) -> Sample {
 
 // Returns none until some work has been timed.
 pub fn Meter.costs(self) -> Costs? {
+  claim if result is some(costs) { costs.is_sound() }
+
   found = try @fit
   Costs {
     per_item: @seconds_for(found, Sample { items: 1.0 }),
@@ -116,6 +133,8 @@ fn Meter.fit_for(self, work: Work) -> Fit? {
 
 // The least part of the total's time that the done work is likely to account for.
 pub fn Meter.least_part(self, done: Work, total: Work) -> F64? {
+  claim if result is some(least) { not (least < 0.0) }
+
   found = try @fit_for(total)
   part = Sample.of(done)
   whole = Sample.of(total)
@@ -139,6 +158,8 @@ pub fn Meter.predict(self, work: Work) -> Seconds? {
 
 // Covers each balance of the costs that fits, at both the average pace and the recent one.
 fn Meter.seconds_for(self, found: Fit, work: Sample) -> Seconds {
+  claim if found.has_no_minus() and work.has_no_minus() { result.is_sound() }
+
   expected = at_average_pace(found, @recent)
   slowdown = 2.0 * @recent.seconds / (expected.low + expected.high)
   Seconds { low, high } = at_average_pace(found, work)
@@ -146,6 +167,13 @@ fn Meter.seconds_for(self, found: Fit, work: Sample) -> Seconds {
 }
 
 fn at_average_pace(found: Fit, work: Sample) -> Seconds {
+  claim if found.has_no_minus() and work.has_no_minus() {
+    has_no_minus(result.low)
+      and has_no_minus(result.high)
+      and result.low.is_nan() == result.high.is_nan()
+      and result.is_sound()
+  }
+
   one = found.item_heavy.seconds_for(work)
   other = found.unit_heavy.seconds_for(work)
   Seconds { low: min(one, other), high: max(one, other) }

@@ -182,7 +182,11 @@ pub fn Job.done(self, stage: Str) -> Work? { @stages.get(stage)?.done }
 pub fn Job.total(self, stage: Str) -> Work? { @stages.get(stage)?.total }
 
 // What a stage's items and units have cost, or none if none of its work has been timed.
-pub fn Job.costs(self, stage: Str) -> Costs? { (try @stages.get(stage)).meter.costs() }
+pub fn Job.costs(self, stage: Str) -> Costs? {
+  claim if result is some(costs) { costs.is_sound() }
+
+  (try @stages.get(stage)).meter.costs()
+}
 
 pub fn Job.is_complete(self) -> Bool {
   claim result == @every_item_is_done()
