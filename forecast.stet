@@ -1,4 +1,7 @@
 // Combines the stages' estimates into one for the whole job.
+part proofs/fraction
+
+import ./fit { has_no_minus }
 import ./meter { Seconds }
 import ./progress { Progress }
 
@@ -13,8 +16,15 @@ pub type TimeLeft { pub readonly low: Duration, pub readonly high: Duration }
 
 // The fraction done of a job that isn't complete. A stage with no work has no part in it.
 pub fn fraction(stages: Map<Text, Progress>) -> F64 {
+  claim result == fraction_of(stages)
+
   var done = 0.0, whole = 0.0
   for _, stage in stages {
+    invariant identical(
+      share_done(_rest.entry_list(), done, whole),
+      share_done(stages.entry_list(), 0.0, 0.0),
+    )
+
     if stage.total.is_empty() { continue }
     done += F64(stage.weight) * stage.fraction
     whole += F64(stage.weight)
@@ -23,6 +33,18 @@ pub fn fraction(stages: Map<Text, Progress>) -> F64 {
   share = done / whole
   if not (share >= 0.0) { panic("an unfinished job has a stage with work") }
   min(share, nearly_done)
+}
+
+pub spec fn fraction_of(stages: Map<Text, Progress>) -> F64 {
+  min(share_done(stages.entry_list(), 0.0, 0.0), nearly_done)
+}
+
+// The weighted mean of the stages' fractions, given the sums for the stages before them.
+pub spec fn share_done(stages: [MapEntry<Text, Progress>], done: F64, whole: F64) -> F64 {
+  if stages.size == 0 { return done / whole }
+  stage = stages[0].value
+  if stage.total.is_empty() { return share_done(stages[1..], done, whole) }
+  share_done(stages[1..], done + F64(stage.weight) * stage.fraction, whole + F64(stage.weight))
 }
 
 // The time left as of the last report, or none if too little work has been timed. A stage that

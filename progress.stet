@@ -17,6 +17,14 @@ pub type Progress {
   pub readonly fraction: F64,  // It's held level if newer costs would make it smaller.
   had_stalled: Bool,           // Whether the last report outside a pause ended a stall.
 } where done.fits_in(total)
+  claim not (@fraction < 0.0)
+
+// Whether a stage is at least as far along as it was. A NaN passes, but is never shown.
+pub spec fn Progress.follows(self, earlier: Progress) -> Bool {
+  @weight == earlier.weight
+    and @total == earlier.total
+    and (@fraction >= earlier.fraction or @fraction.is_nan())
+}
 
 pub fn Progress.new(weight: Weight, total: Work) -> Progress {
   Progress { weight, total, done: Work {}, meter: Meter(), fraction: 0.0, had_stalled: false }
@@ -31,6 +39,8 @@ pub fn Progress.left(self) -> Work {
 
 pub fn Progress.advance(edit self, work: Work, timing: Timing) {
   require not work.is_empty(), work.fits_in(@left())
+
+  claim @follows(old self)
 
   @done = Work { items: @done.items + work.items, units: @done.units + work.units }
   match timing {

@@ -78,3 +78,19 @@ pub fn outage_changes_no_cost(
   after.report(stage, late, now) catch _ {}
   proof_only(after.has_same_costs(before))
 }
+
+pub type Call = report(Text, Work) | pause | resume
+
+// Only a revision can make the fraction done go back.
+pub fn fraction_never_goes_back(job: Job, call: Call, now: MonotonicTime) -> Bool {
+  claim result
+
+  var later = copy job
+  match call {
+    :report(stage, finished) => later.report(stage, finished, now) catch _ {}
+    :pause => later.pause(now)
+    :resume => later.resume(now)
+  }
+
+  later.fraction() >= job.fraction()
+}

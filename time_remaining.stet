@@ -107,6 +107,9 @@ pub fn Job.report(edit self, stage: Str, finished: Work, now: MonotonicTime) fai
   }
 
   claim @stopwatch.is_paused == old @stopwatch.is_paused
+  claim not (@fraction_done() < (old self).fraction_done()) by {
+    forecast.share_grows((old @stages).entry_list(), @stages.entry_list(), 0.0, 0.0, 0.0)
+  }
 
   claim if old @stopwatch.is_paused {
     every name: Text { identical(@meter(name), (old self).meter(name)) }
@@ -197,7 +200,7 @@ pub fn Job.is_complete(self) -> Bool {
 // The fraction done, from 0 to 1. Stages count by their weights, and the work in a stage counts by
 // the time that it takes. It only goes back when a total is revised.
 pub fn Job.fraction(self) -> F64 {
-  claim 0.0 <= result <= 1.0
+  claim 0.0 <= result <= 1.0 and result == @fraction_done()
   claim (result == 1.0) == @every_item_is_done()
 
   if @is_complete() { 1.0 } else { forecast.fraction(@stages) }
@@ -236,6 +239,11 @@ pub fn Job.outlook(self, now: MonotonicTime) -> Outlook {
 
 pub spec fn Job.every_item_is_done(self) -> Bool {
   every _, stage in @stages { stage.done.items == stage.total.items }
+}
+
+// What `fraction` returns, or NaN where it would panic.
+pub spec fn Job.fraction_done(self) -> F64 {
+  if @every_item_is_done() { 1.0 } else { forecast.fraction_of(@stages) }
 }
 
 pub spec fn Job.has_room(self, stage: Str, more: Work) -> Bool {
