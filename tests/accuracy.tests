@@ -1,7 +1,7 @@
 // Runs simulated copies, and scores every range that's offered against the time that was really
 // left.
 import random
-import time_remaining { Job, Stage, Work }
+import time_remaining { Job, Outlook, Stage, Work }
 
 const seconds_per_file = 0.02
 const seconds_per_byte = 2e-8
@@ -52,8 +52,22 @@ data Score {
   width: F64,     // The median of high / low.
 }
 
+data Tally { looks: Int = 0, hits: Int = 0, widths: List<F64> = [] }
+
+fn Tally.look(edit self, outlook: Outlook, truth: Duration) {
+  @looks += 1
+  :time_left(left) = outlook else return
+  if left.low <= truth <= left.high { @hits += 1 }
+  @widths.push(left.high.float_seconds() / left.low.float_seconds())
+}
+
+fn Tally.score(self) -> Score {
+  widths = @widths.sorted_by(width => width)
+  Score { coverage: F64(@hits) / F64(@looks), width: widths[widths.size / 2] }
+}
+
 fn score(files: Files, jitter: F64) -> Score {
-  var looks = 0, hits = 0, widths = List<F64>()
+  var tally = Tally {}
   for seed in 0..5 {
     var rng = random.new(seed)
     sizes = file_sizes(files, edit rng)
@@ -65,12 +79,7 @@ fn score(files: Files, jitter: F64) -> Score {
     var next_look = 3s
     for report in reports {
       while next_look < report.time {
-        looks += 1
-        if job.outlook(start + next_look) is :time_left(left) {
-          if left.low <= end - next_look <= left.high { hits += 1 }
-          widths.push(left.high.float_seconds() / left.low.float_seconds())
-        }
-
+        tally.look(job.outlook(start + next_look), end - next_look)
         next_look += 1s
       }
 
@@ -78,8 +87,7 @@ fn score(files: Files, jitter: F64) -> Score {
     }
   }
 
-  widths.sort_by(width => width)
-  Score { coverage: F64(hits) / F64(looks), width: widths[widths.size / 2] }
+  tally.score()
 }
 
 test "the range holds the truth at least nine times in ten" {
@@ -118,4 +126,111 @@ test "exact costs are never ruled out, in any order of files" (
       expect left.low <= whole - elapsed <= left.high
     }
   }
+}
+
+// A backup copies each file and verifies it, either in two passes or a file at a time.
+type Order = in_passes | in_turns
+
+table Trouble | has_pauses: Bool | has_outages: Bool | has_revisions: Bool {
+  smooth      | false            | false             | false
+  pauses      | true             | false             | false
+  outages     | false            | true              | false
+  revisions   | false            | false             | true
+  everything  | true             | true              | true
+}
+
+// Verifying takes about a quarter as long as copying, so the weights of 3 and 1 are a little off.
+const verify_seconds_per_file = 0.004
+const verify_seconds_per_byte = 6e-9
+
+data Step { stage: Text, file: Int, work: Work, length: Duration }
+
+fn backup_steps(sizes: [Int], order: Order, jitter: F64, edit rng: random.Rng) -> List<Step> {
+  var steps = List<Step>(), file = 0, time = 0s
+  for report in copy_reports(sizes, jitter, edit rng) {
+    steps.push(Step { stage: "copy", file, work: report.work, length: report.time - time })
+    time = report.time
+    if report.work.items == 0 { continue }
+
+    units = sizes[file]
+    seconds = (verify_seconds_per_file + F64(units) * verify_seconds_per_byte)
+      * (jitter * rng.normal()).exp()
+    length = Duration.from_float_seconds(seconds) else panic("a file takes seconds")
+    steps.push(Step { stage: "verify", file, work: Work { items: 1, units }, length })
+    file += 1
+  }
+
+  if order == :in_passes { steps.sort_by(step => step.stage == "verify") }
+  steps
+}
+
+fn total_of(sizes: [Int]) -> Work { Work { items: sizes.size, units: sizes.sum() } }
+
+// No range can foresee a pause, an outage or more files, so the truth here is the working time
+// that the files declared so far still need.
+fn time_for(steps: [Step], declared: Int) -> Duration {
+  steps.sum(step => if step.file < declared { step.length.micros() } else { 0 }) * 1us
+}
+
+fn score_backup(files: Files, order: Order, trouble: Trouble, jitter: F64) -> Score {
+  var tally = Tally {}
+  for seed in 0..2 {
+    var rng = random.new(seed)
+    sizes = file_sizes(files, edit rng)
+    steps = backup_steps(sizes, order, jitter, edit rng)
+    var declared = if trouble.has_revisions { sizes.size / 2 } else { sizes.size }
+    total = total_of(sizes[..declared])
+    var now = MonotonicTime.distant_past(), worked = 0s, next_look = 3s
+    var job = Job([Stage { name: "copy", total, weight: 3 }, Stage { name: "verify", total }], now)
+    var truth = time_for(steps, declared)
+    for index, step in steps {
+      // Another quarter of the files turns up whenever the known ones are about to run out.
+      if declared < sizes.size and step.file > declared - 100 {
+        declared = min(declared + sizes.size.ceil_div(4), sizes.size)
+        for stage in ["copy", "verify"] { job.revise(stage, total_of(sizes[..declared]), now) }
+        truth = time_for(steps[index..], declared)
+      }
+
+      if trouble.has_pauses and index % 701 == 350 {
+        job.pause(now)
+        now += rng.between(1, 100) * 1s
+        expect job.outlook(now) == :paused
+        job.resume(now)
+      }
+
+      if trouble.has_outages and index % 997 == 500 {
+        now += rng.between(31, 600) * 1s
+        expect job.outlook(now) is :stalled(_)
+      } else {
+        while next_look < worked + step.length {
+          into_step = max(next_look - worked, 0s)
+          tally.look(job.outlook(now + into_step), truth - into_step)
+          next_look += 1s
+        }
+      }
+
+      now += step.length
+      worked += step.length
+      truth -= step.length
+      job.report(step.stage, step.work, now)
+    }
+
+    expect job.is_complete()
+  }
+
+  tally.score()
+}
+
+// One huge file is left out, since it has no more files to find, and is verified in a single step.
+const many_files: List<Files> = [:shuffled, :small_first, :large_first, :all_alike]
+
+test "a backup's range holds the truth nine times in ten, whatever interrupts it" {
+  found = score_backup(each(many_files), each(Order.all), each(Trouble.all), each(0.0, 0.2, 0.7))
+  expect found.coverage >= 0.9
+}
+
+// In two passes, the second stage's time rests on its weight for most of the job.
+test "a steady backup's range stays narrow, whatever interrupts it" {
+  (order, widest) = each((Order.in_turns, 1.3), (Order.in_passes, 3.0))
+  expect score_backup(each(many_files), order, each(Trouble.all), 0.0).width < widest
 }
