@@ -62,8 +62,13 @@ pub type Job { options: Options, stages: Map<Text, Progress>, stopwatch: Stopwat
 
 pub fn Job.new(stages: [Stage], now: MonotonicTime, options: Options = Options {}) -> Job
     fails Refusal {
+  claim succeeds == every i, stage in stages {
+    (stage.total.items > 0 or stage.total.units == 0)
+      and every earlier in stages[..i] { earlier.name != stage.name }
+  }
+
   claim if succeeds {
-    every stage in stages {
+    result.stages.size == stages.size and every stage in stages {
       result.total(stage.name) == stage.total and result.done(stage.name) == Work {}
     }
   }
@@ -74,7 +79,11 @@ pub fn Job.new(stages: [Stage], now: MonotonicTime, options: Options = Options {
   }
 
   var by_name = Map<Text, Progress>()
-  for stage in stages {
+  for at, stage in stages {
+    invariant every name, _ in by_name {
+      any earlier in stages[..at] { earlier.name == name }
+    }
+
     if by_name.has(stage.name) { fail :duplicate_stage(stage.name) }
     check_total(stage.name, stage.total)
     by_name[stage.name] = Progress(stage.weight, stage.total)

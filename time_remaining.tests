@@ -61,6 +61,14 @@ test "a call that's refused changes nothing" {
   expect job.done("cpoy") is none and job.total("cpoy") is none
 }
 
+test "a refusal says what's wrong, and with which stage" {
+  expect "{Refusal.duplicate_stage("copy")}" == "two stages are named copy"
+  expect "{Refusal.unknown_stage("copy")}" == "no stage is named copy"
+  expect "{Refusal.units_without_items("copy")}"
+    == "stage copy has units, so it needs at least one item"
+  expect "{Refusal.exceeds_total("copy")}" == "stage copy would have more work done than its total"
+}
+
 test "a job stalls just after the limit, and recovers when it advances" {
   var job = copy_job(9, 90)
   expect job.outlook(at(30s)) == :warming_up
