@@ -41,6 +41,19 @@ test "jitter widens the range, which still holds the true costs" {
   expect 0.05 < found.noise < 0.1
 }
 
+test "the noise is Student's 95% bound, even with only one kind of work" {
+  (count, from_tables) = each((4, 4.303), (6, 2.776), (12, 2.228), (32, 2.042))
+  (items, units) = each((1.0, 0.0), (0.0, 500.0), (1.0, 500.0))
+  samples = List.filled_by(count, i => Sample {
+    items,
+    units,
+    seconds: if i % 2 == 0 { 1.01 } else { 0.99 },
+  })
+
+  bound = from_tables * 0.01 / F64(count - 2).sqrt()
+  expect fitted(samples).noise.is_near(bound, bound * 0.03)
+}
+
 test "a cost isn't negative, even if larger items happen to go faster" {
   found = fitted(List.filled_by(9, i => Sample { items: 1.0, units: F64(i), seconds: F64(20 - i) }))
   expect found.item_heavy.per_unit == 0.0 and found.unit_heavy.per_unit > 0.0

@@ -60,3 +60,50 @@ test "after speeding up, the range runs from the new pace to the average one" {
   expect meter.per_item().low.is_near(0.1, 0.001)
   expect meter.per_item().high.is_near(100.0 / 600.0, 1e-9)
 }
+
+test "an overhead that's split between an item's two ends isn't ruled out" {
+  var meter = Meter()
+  meter.record(Work { units: 1 }, 1s)
+  for _ in 0..100 { meter.record(Work { units: 1 }, 10ms) }
+  meter.record(Work { items: 1 }, 1s)
+  expect meter.per_item().high >= 2.0
+}
+
+test "reports that arrive in bursts still give both costs" {
+  var meter = Meter()
+  for (files, size) in [(5, 100), (2, 9000), (30, 10), (3, 4000), (8, 500)] {
+    meter.record(Work { items: 1, units: size }, files * (100ms + size * 1ms))
+    for _ in 1..files { meter.record(Work { items: 1, units: size }, 0s) }
+  }
+
+  expect meter.per_item().is_near(0.1, 1e-4) and meter.per_unit().is_near(0.001, 1e-4)
+}
+
+test "a hiccup doesn't upset a long job" {
+  var meter = Meter()
+  for _ in 0..3600 { meter.record(Work { items: 1 }, 1s) }
+  meter.record(Work { items: 1 }, 11s)
+  expect meter.per_item().is_near(1.0, 0.15)
+}
+
+fn Meter.width_for(self, work: Work) -> F64 {
+  seconds = @predict(work) else panic("work has been timed")
+  seconds.high / seconds.low
+}
+
+test "jitter counts for more when there's little work left to even it out" {
+  var meter = Meter()
+  for i in 0..20 {
+    meter.record(Work { items: 1 }, if i % 2 == 0 { 500ms } else { 1500ms })
+  }
+
+  expect meter.width_for(Work { items: 1 }) > 2.0 * meter.width_for(Work { items: 1000 })
+}
+
+test "a prediction has a margin even if the work might cost nothing" {
+  var meter = Meter()
+  for _ in 0..20 { meter.record(Work { items: 1, units: 1000 }, 1s) }
+  expect meter.predict(Work { items: 10 }) is some(seconds)
+    and seconds.low == 0.0
+    and seconds.high > 11.0
+}

@@ -302,6 +302,17 @@ test "a stage that's under way lends its whole time, done and left, to one that 
   expect job.offers(5s, 477.68s, 2125.6s)
 }
 
+test "units that never came leave no time or fraction to a finished stage" {
+  stages = [
+    Stage { name: "copy", total: Work { items: 2, units: 1000 } },
+    Stage { name: "verify", total: Work { items: 1 } },
+  ]
+
+  var job = Job(stages, at(0s))
+  job.report("copy", Work { items: 2, units: 100 }, at(10s))
+  expect job.fraction() == 0.5 and job.offers(10s, 5s, 20s)
+}
+
 test "the range stretches to cover a change of speed, either way" {
   gap = each(100ms, 900ms)
   var job = copy_job(1000, 0)
