@@ -1,5 +1,5 @@
 // Puts a job through generated calls, beside a plain model of SPEC.md's rules.
-import time_remaining { Job, Options, Stage, Work }
+import time_remaining { Costs, Job, Options, Stage, Weight, Work }
 
 type Name = scan | copying
 
@@ -164,9 +164,8 @@ test "the rules hold after any calls" (
       expect job.done(name.name) == stage.done and job.total(name.name) == stage.total
       expect (job.costs(name.name) is none) == (stage.timed == 0s)
       costs = job.costs(name.name) else continue
-      expect 0.0 <= costs.per_item.low <= costs.per_item.high < F64.infinity()
       expect (costs.per_unit is not none) == stage.has_timed_units
-      if costs.per_unit is some(cost) { expect 0.0 <= cost.low <= cost.high < F64.infinity() }
+      expect_finite(costs)
     }
   }
 }
@@ -204,4 +203,35 @@ test "pauses between any calls change no cost" (
     expect plain.costs(name.name) == paused.costs(name.name)
     expect plain.fraction() == paused.fraction()
   }
+}
+
+// The proofs let a NaN pass, so this looks for one among sizes and times that the tables don't
+// have.
+test "no size or time gives a NaN or a panic" (
+  options: Options,
+  weight: Weight,
+  steps: List<(Duration, Name, Work, Work)>,
+) {
+  var now = MonotonicTime.distant_past()
+  var job =
+    Job(Name.all.map(name => Stage { name: name.name, total: Work {}, weight }), now, options)
+  for (wait, name, finished, left) in steps {
+    now += wait  // This may be negative.
+    done = job.done(name.name) else panic("every Name is a stage")
+    total = Work {
+      items: done.items.saturating_add(finished.items).saturating_add(left.items),
+      units: done.units.saturating_add(finished.units).saturating_add(left.units),
+    }
+
+    job.revise(name.name, total, now) catch _ {}
+    job.report(name.name, finished, now) catch _ {}
+    expect 0.0 <= job.fraction() <= 1.0
+    if job.outlook(now) is :time_left(time) { expect 0s <= time.low <= time.high }
+    if job.costs(name.name) is some(costs) { expect_finite(costs) }
+  }
+}
+
+fn expect_finite(costs: Costs) {
+  expect 0.0 <= costs.per_item.low <= costs.per_item.high < F64.infinity()
+  if costs.per_unit is some(cost) { expect 0.0 <= cost.low <= cost.high < F64.infinity() }
 }
