@@ -59,6 +59,12 @@ test "a cost isn't negative, even if larger items happen to go faster" {
   expect found.item_heavy.per_unit == 0.0 and found.unit_heavy.per_unit > 0.0
 }
 
+test "a sample that took no time, and was expected to take none, adds no noise" {
+  item = Sample { items: 1.0, seconds: 1.0 }
+  found = fitted([item, Sample { units: 100.0 }, item])
+  expect found.noise == 0.0 and found.item_heavy.is_near(1.0, 0.0)
+}
+
 test "the overhead is kept under its limit" {
   found = fitted([Sample { items: 1.0, units: 100.0, seconds: 10.0 }], 2.0)
   expect found.item_heavy.is_near(2.0, 0.08) and found.unit_heavy.is_near(0.0, 0.1)

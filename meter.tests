@@ -100,6 +100,12 @@ test "jitter counts for more when there's little work left to even it out" {
   expect meter.width_for(Work { items: 1 }) > 2.0 * meter.width_for(Work { items: 1000 })
 }
 
+test "no work is predicted to take no time" {
+  var meter = Meter()
+  meter.record(Work { items: 1 }, 1s)
+  expect meter.predict(Work {}) == Seconds { low: 0.0, high: 0.0 }
+}
+
 test "a prediction has a margin even if the work might cost nothing" {
   var meter = Meter()
   for _ in 0..20 { meter.record(Work { items: 1, units: 1000 }, 1s) }

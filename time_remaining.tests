@@ -231,6 +231,19 @@ test "a caller's warm-up is obeyed" {
   expect job.outlook(at(warm_up)) is :time_left(_)
 }
 
+test "a caller's warm-up decides when a stage's own speed takes over from its weight" {
+  warm_up = each(500ms, 20s)
+  total = Work { items: 100 }
+  stages = [Stage { name: "scan", total }, Stage { name: "copy", total }]
+  var job = Job(stages, at(0s), Options { warm_up })
+  job.report("scan", total, at(25s))
+  job.report("copy", Work { items: 96 }, at(25s + warm_up - 1us))
+  expect job.offers(25s + warm_up, 500ms, 2s)
+
+  job.report("copy", Work { items: 1 }, at(25s + warm_up))
+  expect job.predicts(25s + warm_up, warm_up * 3 / 97, 1.7)
+}
+
 test "a caller's stall limit decides when a job is stalled, and which reports are timed" {
   stall_limit = each(1ms, 5s, 1h)
   var job = copy_job(100, 0, Options { stall_limit, warm_up: 1us })
@@ -300,6 +313,14 @@ test "a stage that's under way lends its whole time, done and left, to one that 
 
   // The scan has taken 5s, and has 5s left, give or take a factor of 1.12.
   expect job.offers(5s, 477.68s, 2125.6s)
+}
+
+test "a stage that finished without being timed doesn't make the others look quick" {
+  total = Work { items: 1 }
+  var job = Job(["scan", "copy", "verify"].map(name => Stage { name, total }), at(0s))
+  job.report("scan", total, at(10s))
+  job.report("copy", total, at(1h))  // This ends an outage.
+  expect job.offers(1h, 5s, 20s)
 }
 
 test "units that never came leave no time or fraction to a finished stage" {
@@ -404,6 +425,12 @@ test "while the costs are in doubt, the fraction is the lowest that they allow" 
   expect job.fraction().is_near(lowest, 1e-9)
 }
 
+test "a stage with no units shows its items done, even before any are timed" {
+  var job = copy_job(4, 0)
+  job.report("copy", Work { items: 1 }, at(0s))
+  expect job.costs("copy") is none and job.fraction() == 0.25
+}
+
 test "the fraction is held level when newer costs would lower it, until a revision" {
   // Only items seem to cost anything at first, but then the units turn out to be slow.
   var job = copy_job(10, 1000)
@@ -421,7 +448,7 @@ test "the fraction is held level when newer costs would lower it, until a revisi
 test "the fraction stays under 1 while one item is left, however small its part" {
   var job = copy_job(Int.max_value(), 10)
   job.report("copy", Work { items: Int.max_value() - 1, units: 10 }, at(1s))
-  expect 0.99 < job.fraction() < 1.0
+  expect job.fraction() == 0.999999
   job.report("copy", Work { items: 1 }, at(1s))
   expect job.fraction() == 1.0
 }
