@@ -273,6 +273,18 @@ test "many tiny files are predicted to take longer than their bytes suggest" {
   expect job.predicts(now, 201s, 1.2)
 }
 
+test "a file and its bytes may be reported in two calls, a moment apart" {
+  var job = copy_job(10_030, 3_100_000_000), now = 0s
+  for i in 0..30 {
+    megabytes = 50 + i % 3 * 50
+    now += 20ms + megabytes * 10ms
+    job.report("copy", Work { items: 1 }, at(now))
+    job.report("copy", Work { units: megabytes * 1_000_000 }, at(now + 1us))
+  }
+
+  expect job.predicts(now, 201s, 1.2)
+}
+
 test "a single large file is predicted before any item is done" {
   var job = copy_job(1, 1000)
   for tick in 1..=100 { job.report("copy", Work { units: 1 }, at(tick * 100ms)) }
