@@ -1,7 +1,7 @@
 // Runs simulated copies, and scores every range that's offered against the time that was really
 // left.
 import random
-import time_remaining { Job, Outlook, Stage, Work }
+import time_remaining { Job, Options, Outlook, Seconds, Stage, Work }
 
 const seconds_per_file = 0.02
 const seconds_per_byte = 2e-8
@@ -127,6 +127,44 @@ test "exact costs are never ruled out, in any order of files" (
     }
   }
 }
+
+type Calls = single | units_first | item_first
+type Lag = Int where 0 <= it <= 5
+
+fn calls_for(size: Int, calls: Calls) -> List<Work> {
+  match calls {
+    :single => [Work { items: 1, units: size }]
+    :units_first => [Work { units: size }, Work { items: 1 }]
+    :item_first => [Work { items: 1 }, Work { units: size }]
+  }
+}
+
+// Each batch of files is reported when it ends, in calls that the clock tells apart, or doesn't.
+test "exact costs are never ruled out, however a batch is split into calls" (
+  item_ms: Cost,
+  unit_us: Cost,
+  batches: List<List<u8>>,
+  calls: Calls,
+  lag_us: Lag,
+) {
+  var now = MonotonicTime.distant_past()
+  total = Work { items: 1 << 40, units: 1 << 40 }
+  var job = Job([Stage { name: "copy", total }], now, Options { stall_limit: 8760h })
+  for batch in batches {
+    for size in batch { now += item_ms * 1ms + Int(size) * unit_us * 1us }
+    parts = batch.flat_map(size => calls_for(size, calls)).filter(part => not part.is_empty())
+    for index, part in parts {
+      job.report("copy", part, now - (parts.size - 1 - index) * lag_us * 1us)
+    }
+
+    costs = job.costs("copy") else continue
+    expect holds(costs.per_item, F64(item_ms) / 1e3)
+    if costs.per_unit is some(range) { expect holds(range, F64(unit_us) / 1e6) }
+  }
+}
+
+// A cost's range has no margin of its own, so this allows for rounding.
+fn holds(range: Seconds, truth: F64) -> Bool { range.low * 0.9999 <= truth <= range.high * 1.0001 }
 
 // A backup copies each file and verifies it, either in two passes or a file at a time.
 type Order = in_passes | in_turns
