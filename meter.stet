@@ -12,6 +12,9 @@ const max_samples = 64
 const shortest_sample_seconds = 0.05
 const shortest_sample_part = 1.0 / 48.0
 
+// Reports arrive together if the later ones all come within this part of the wait for the first.
+const together_divisor = 20
+
 // Recent work fades by half in this part of the history, so that a hiccup doesn't upset a long job.
 const half_life_part = 1.0 / 50.0
 const shortest_half_life_seconds = 3.0
@@ -47,6 +50,7 @@ spec fn Seconds.is_sound(self) -> Bool { not (@low < 0.0 or @high < 0.0 or @high
 pub type Meter {
   samples: List<Sample> = [],  // The last one is still growing.
   is_between_items: Bool = false,
+  slack: Duration = 0s,  // How soon the next report has to come, to arrive together with the last.
   all: Sample = Sample {},
   pub readonly timed: Duration = 0s,  // The same as all.seconds, but without rounding errors.
   recent: Sample = Sample {},
@@ -66,8 +70,10 @@ pub fn Meter.record(edit self, work: Work, elapsed: Duration) {
   require not work.is_empty(), elapsed >= 0s
 
   sample = Sample.of(work, elapsed)
-  @add_to_history(sample)
-  @is_between_items = work.items > 0
+  is_together = elapsed <= @slack
+  @slack = max(@slack - elapsed, elapsed / together_divisor)
+  @add_to_history(sample, @is_between_items and not is_together)
+  @is_between_items = work.items > 0 or (@is_between_items and is_together)
   @all = @all.plus(sample)
   @timed += elapsed
   @recent = @faded_recent(sample.seconds).plus(sample)
@@ -80,11 +86,10 @@ pub fn Meter.record(edit self, work: Work, elapsed: Duration) {
 
 // A sample ends only where an item does, so that it holds both the item and its overhead. Reports
 // that arrive together stay together, since the first of them carries the time for all.
-fn Meter.add_to_history(edit self, sample: Sample) {
+fn Meter.add_to_history(edit self, sample: Sample, can_end: Bool) {
   proved require sample.has_no_minus()
 
   shortest = max(shortest_sample_seconds, @all.seconds * shortest_sample_part)
-  can_end = @is_between_items and sample.seconds > 0.0
   if edit @samples.last() is some(last) and not (can_end and last.seconds >= shortest) {
     last = last.plus(sample)
     return
