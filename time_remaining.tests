@@ -291,6 +291,14 @@ test "a single large file is predicted before any item is done" {
   expect job.predicts(10s, 90s, 1.2)
 }
 
+test "a download's slow start is its overhead, and isn't charged to its bytes" {
+  var job = copy_job(1, 100)
+  ticks = each(10, 50, 90)
+  for tick in 1..=ticks { job.report("copy", Work { units: 1 }, at(5s + tick * 100ms)) }
+  expect job.outlook(at(5s + ticks * 100ms)) is :time_left(left)
+    and left.low <= (100 - ticks) * 100ms <= left.high
+}
+
 test "empty files say nothing about the bytes that are left" {
   var job = copy_job(100, 1_000_000)
   for second in 1..=10 { job.report("copy", Work { items: 1 }, at(second * 1s)) }
