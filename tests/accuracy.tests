@@ -128,6 +128,28 @@ test "exact costs are never ruled out, in any order of files" (
   }
 }
 
+type Pieces = Int where 1 <= it <= 30
+
+// Each item pays its overhead when it's opened, and then goes in equal pieces.
+test "exact costs are never ruled out, at any point inside an item" (
+  item_ms: Cost,
+  piece_ms: Cost,
+  sizes: List<Pieces>,
+) {
+  var now = MonotonicTime.distant_past()
+  total = Work { items: sizes.size, units: sizes.sum(size => Int(size)) }
+  end = now + total.items * item_ms * 1ms + total.units * piece_ms * 1ms
+  var job = Job([Stage { name: "copy", total }], now)
+  for size in sizes {
+    now += item_ms * 1ms
+    for piece in 1..=size {
+      now += piece_ms * 1ms
+      job.report("copy", Work { items: if piece == size { 1 } else { 0 }, units: 1 }, now)
+      if job.outlook(now) is :time_left(left) { expect left.low <= end - now <= left.high }
+    }
+  }
+}
+
 type Calls = single | units_first | item_first
 type Lag = Int where 0 <= it <= 5
 
