@@ -23,6 +23,7 @@
 - An empty report isn't progress, and nor is a revision.
 - Work that's reported during a pause is counted but not timed, and the working time since the report before it is dropped too.
 - Reports that come within a twentieth of the wait for the one before them arrive together, and share its time. So an item may be reported just before its units, or a batch in many calls.
+- An item's first piece may or may not hold its overhead, so it doesn't set the cost of a unit until the item is finished. If it's the only piece that has been timed, a unit may cost anything from nothing to what it did there. The low end of the range supposes that an item under way has paid its overhead.
 - A report that ends a stall isn't timed, unless the stage's previous report outside a pause ended one too.
 - The time that a job spends complete, before it's reopened, is treated as a pause, and the working time since its last report is dropped too.
 - Between reports, the low end of the range counts down to zero, and the high end stays.

@@ -83,6 +83,27 @@ pub fn fit(samples: [Sample], overhead_limit: F64) -> Fit? {
   }
 }
 
+// The costs when the only units with a time are an item's first piece, which may be all overhead or
+// have none. items_alone is the fit of any items before it.
+pub fn from_first_piece(piece: Sample, items_alone: Fit?) -> Fit {
+  proved require piece.has_no_minus()
+  proved require if items_alone is some(found) { found.has_no_minus() }
+
+  claim result.has_no_minus()
+
+  Fit {
+    item_heavy: Rates {
+      per_item: items_alone?.item_heavy.per_item else piece.seconds,
+      per_unit: 0.0,
+    },
+    unit_heavy: Rates {
+      per_item: items_alone?.unit_heavy.per_item else 0.0,
+      per_unit: piece.seconds / piece.units,
+    },
+    noise: items_alone?.noise else 0.0,
+  }
+}
+
 fn split(total: Sample, overhead_share: F64) -> Rates {
   Rates {
     per_item: overhead_share * total.seconds / total.items,

@@ -47,9 +47,20 @@ pub spec fn Costs.is_sound(self) -> Bool {
 
 spec fn Seconds.is_sound(self) -> Bool { not (@low < 0.0 or @high < 0.0 or @high < @low) }
 
+// An item that has had some of its units reported, but isn't finished.
+data OpenItem {
+  // This may or may not hold the item's overhead, so it's set aside until the item is counted.
+  first_piece: Sample,
+  later_pieces: Sample? = none,
+}
+
+spec fn OpenItem.has_no_minus(self) -> Bool {
+  @first_piece.has_no_minus() and if @later_pieces is some(later) { later.has_no_minus() }
+}
+
 pub type Meter {
-  samples: List<Sample> = [],  // The last one is still growing.
-  is_between_items: Bool = false,
+  samples: List<Sample> = [],  // These end where items do. The last one is still growing.
+  open_item: OpenItem? = none,
   slack: Duration = 0s,  // How soon the next report has to come, to arrive together with the last.
   all: Sample = Sample {},
   pub readonly timed: Duration = 0s,  // The same as all.seconds, but without rounding errors.
@@ -61,6 +72,7 @@ pub type Meter {
   claim @timed >= 0s and @longest_gap >= 0s
   claim @samples.size <= max_samples
   claim every sample in @samples { sample.has_no_minus() }
+  claim if @open_item is some(item) { item.has_no_minus() }
   claim @recent.has_no_minus()
   claim if @fit is some(found) { found.has_no_minus() }
 
@@ -69,28 +81,56 @@ pub fn Meter.new() -> Meter { Meter {} }
 pub fn Meter.record(edit self, work: Work, elapsed: Duration) {
   require not work.is_empty(), elapsed >= 0s
 
+  // Reports that arrive together stay together, since the first of them carries the time for all.
   sample = Sample.of(work, elapsed)
   is_together = elapsed <= @slack
   @slack = max(@slack - elapsed, elapsed / together_divisor)
-  @add_to_history(sample, @is_between_items and not is_together)
-  @is_between_items = work.items > 0 or (@is_between_items and is_together)
+  match @open_item {
+    none if is_together or work.items > 0 => {
+      @add_to_history(sample, can_start: not is_together)
+      @add_to_recent(sample)
+    }
+    none => @open_item = OpenItem { first_piece: sample }
+    some(item) if work.items > 0 => {
+      ends = item.first_piece.plus(sample)
+      @add_to_history(ends.plus(item.later_pieces else Sample {}), can_start: true)
+      @add_to_recent(ends)
+      @open_item = none
+    }
+    some(item) if is_together and item.later_pieces is none => {
+      @open_item = OpenItem { first_piece: item.first_piece.plus(sample) }
+    }
+    some(item) => {
+      @open_item = OpenItem { ..item, later_pieces: sample.plus(item.later_pieces else Sample {}) }
+      @add_to_recent(sample)
+    }
+  }
+
   @all = @all.plus(sample)
   @timed += elapsed
-  @recent = @faded_recent(sample.seconds).plus(sample)
   @reports += 1.0
   @longest_gap = max(@longest_gap, elapsed)
-
-  // No units advance during an item's overhead, so it hides in the gaps at the item's two ends.
-  @fit = fit.fit(@samples, 2.0 * @longest_gap.float_seconds())
+  @fit = @latest_fit()
 }
 
-// A sample ends only where an item does, so that it holds both the item and its overhead. Reports
-// that arrive together stay together, since the first of them carries the time for all.
-fn Meter.add_to_history(edit self, sample: Sample, can_end: Bool) {
+fn Meter.latest_fit(self) -> Fit? {
+  claim if result is some(found) { found.has_no_minus() }
+
+  // No units advance during an item's overhead, so it hides in the gaps at the item's two ends.
+  overhead_limit = 2.0 * @longest_gap.float_seconds()
+  item = @open_item else return fit.fit(@samples, overhead_limit)
+  if item.later_pieces is some(later) { return fit.fit(@samples + [later], overhead_limit) }
+
+  found = fit.fit(@samples, overhead_limit)
+  if found is not none and @samples.any(sample => sample.units > 0.0) { return found }
+  fit.from_first_piece(item.first_piece, found)
+}
+
+fn Meter.add_to_history(edit self, sample: Sample, can_start: Bool) {
   proved require sample.has_no_minus()
 
   shortest = max(shortest_sample_seconds, @all.seconds * shortest_sample_part)
-  if edit @samples.last() is some(last) and not (can_end and last.seconds >= shortest) {
+  if edit @samples.last() is some(last) and not (can_start and last.seconds >= shortest) {
     last = last.plus(sample)
     return
   }
@@ -100,6 +140,12 @@ fn Meter.add_to_history(edit self, sample: Sample, can_end: Bool) {
   }
 
   @samples.push(sample)
+}
+
+fn Meter.add_to_recent(edit self, sample: Sample) {
+  proved require sample.has_no_minus()
+
+  @recent = @faded_recent(sample.seconds).plus(sample)
 }
 
 fn Meter.faded_recent(self, seconds: F64) -> Sample {
@@ -152,7 +198,15 @@ pub fn Meter.least_part(self, done: Work, total: Work) -> F64? {
 // How long some more work is likely to take, or none if there's no telling yet.
 pub fn Meter.predict(self, work: Work) -> Seconds? {
   found = try @fit_for(work)
-  seconds = @seconds_for(found, Sample.of(work))
+
+  // An item that's under way may have paid its overhead already.
+  var unpaid = work
+  if @open_item is not none and work.items > 0 { unpaid.items -= 1 }
+  seconds = Seconds {
+    low: @seconds_for(found, Sample.of(unpaid)).low,
+    high: @seconds_for(found, Sample.of(work)).high,
+  }
+
   if seconds.high == 0.0 { return seconds }
 
   // There's noise in the measured costs, and more in the work to come, where it has less chance to
@@ -165,6 +219,7 @@ pub fn Meter.predict(self, work: Work) -> Seconds? {
 fn Meter.seconds_for(self, found: Fit, work: Sample) -> Seconds {
   claim if found.has_no_minus() and work.has_no_minus() { result.is_sound() }
 
+  if @recent.seconds == 0.0 { return at_average_pace(found, work) }
   expected = at_average_pace(found, @recent)
   slowdown = 2.0 * @recent.seconds / (expected.low + expected.high)
   Seconds { low, high } = at_average_pace(found, work)
