@@ -161,6 +161,26 @@ test "outages don't change the speed" {
   expect job.item_costs("copy", 1.0)
 }
 
+test "a batch that ends an outage isn't taken to have cost nothing" {
+  var job = copy_job(1000, 0)
+  for time in [10s, 110s] {
+    for call in 0..100 { job.report("copy", Work { items: 1 }, at(time + call * 1us)) }
+  }
+
+  expect job.predicts(111s, 80s, 1.2)
+}
+
+test "files that are declared just as they're reported aren't taken to have cost nothing" {
+  var job = steady_job()
+  job.revise("copy", Work { items: 10 }, at(10s))
+  for items in 11..=100 {
+    job.revise("copy", Work { items }, at(items * 1s))
+    job.report("copy", Work { items: 1 }, at(items * 1s + 1us))
+  }
+
+  expect job.item_costs("copy", 1.0)
+}
+
 test "a report in a pause doesn't make the next outage count as work" {
   var job = steady_job()
   job.pause(at(10s))
