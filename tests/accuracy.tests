@@ -185,6 +185,39 @@ test "exact costs are never ruled out, however a batch is split into calls" (
   }
 }
 
+type Upset = calm | outage | pause | completion
+type BatchSize = Int where 1 <= it <= 20
+
+// Every item takes a second, and each batch is reported when it ends. A job that's paused hears of
+// one item before it resumes, and one that's complete only hears of a batch as it's reported.
+test "nothing that upsets a job makes its work look quicker than it is" (
+  batches: List<(Upset, BatchSize)>,
+  lag_us: Lag,
+) {
+  var now = MonotonicTime.distant_past(), done = 0
+  total = Work { items: 1 << 40 }
+  var job = Job([Stage { name: "copy", total }], now)
+  for (upset, size) in batches {
+    match upset {
+      :calm => {}
+      :outage => now += 1h
+      :pause => job.pause(now)
+      :completion => job.revise("copy", Work { items: done }, now)
+    }
+
+    now += size * 1s
+    job.revise("copy", total, now)
+    for _ in 0..size {
+      now += lag_us * 1us
+      job.report("copy", Work { items: 1 }, now)
+      job.resume(now)
+    }
+
+    done += size
+    if job.costs("copy") is some(costs) { expect costs.per_item.low >= 0.9999 }
+  }
+}
+
 // A cost's range has no margin of its own, so this allows for rounding.
 fn holds(range: Seconds, truth: F64) -> Bool { range.low * 0.9999 <= truth <= range.high * 1.0001 }
 
