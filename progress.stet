@@ -7,7 +7,7 @@ pub type Weight = Int where it >= 1
 pub type Elapsed = Duration where it >= 0s
 
 // When a report's work was done, in terms of the working time since the job last advanced.
-pub type Timing = running(Elapsed) | after_stall(Elapsed) | in_pause
+pub type Timing = running(Elapsed) | after_stall(Elapsed) | in_backlog(Elapsed) | in_pause
 
 pub type Progress {
   pub readonly weight: Weight,
@@ -43,21 +43,20 @@ pub fn Progress.advance(edit self, work: Work, timing: Timing) {
   claim @follows(old self)
 
   @done = Work { items: @done.items + work.items, units: @done.units + work.units }
-  match timing {
-    :running(elapsed) => {
-      @meter.record(work, elapsed)
-      @had_stalled = false
-    }
-    // One stall is an outage, and says nothing about the speed. Stalls in a row are slow work.
-    :after_stall(elapsed) => {
-      if @had_stalled { @meter.record(work, elapsed) }
-      @had_stalled = true
-    }
-    // Some of this work was done in paused time, so timing it would make the stage look fast.
-    :in_pause => {}
-  }
-
+  if @time_charged(timing) is some(elapsed) { @meter.record(work, elapsed) }
+  if timing is not :in_pause { @had_stalled = timing is :after_stall(_) }
   @fraction = max(@fraction, @least_fraction())
+}
+
+// The time that a report is taken to have needed, or none if it says nothing about the speed.
+pub fn Progress.time_charged(self, timing: Timing) -> Elapsed? {
+  match timing {
+    :running(elapsed) => elapsed
+    // One stall is an outage. Stalls in a row are slow work.
+    :after_stall(elapsed) => if @had_stalled { elapsed } else { none }
+    // Some of this work was done in time that isn't counted, so it would make the stage look fast.
+    :in_backlog(_) | :in_pause => none
+  }
 }
 
 pub fn Progress.revise(edit self, total: Work) {

@@ -56,8 +56,17 @@ Refusal is Shown {
   }
 }
 
+// When working time is dropped, the work that was done in it may take many calls to report. This is
+// long enough for tens of thousands, or for a tick of a coarse clock.
+const backlog_span = 50ms
+
 // A Job never reads the clock. Each call takes the time, which is usually `Clock.monotonic()`.
-pub type Job { options: Options, stages: Map<Text, Progress>, stopwatch: Stopwatch }
+pub type Job {
+  options: Options,
+  stages: Map<Text, Progress>,
+  stopwatch: Stopwatch,
+  backlog_left: Duration = 0s,  // Reports aren't timed until there's been this much working time.
+}
   claim every pub method { @options == old @options }
 
 pub fn Job.new(stages: [Stage], now: MonotonicTime, options: Options = Options {}) -> Job
@@ -132,6 +141,11 @@ pub fn Job.report(edit self, stage: Str, finished: Work, now: MonotonicTime) fai
   // to spare most reports a look at every stage.
   is_idle = found.is_finished() and @is_complete()
   timing = if is_idle { Timing.in_pause } else { @timing(now) }
+  @backlog_left = match timing {
+    :in_backlog(elapsed) => @backlog_left - elapsed
+    else => if found.time_charged(timing) is none { backlog_span } else { 0s }
+  }
+
   @stages[stage].advance(finished, timing)
   @stopwatch.mark_advance(now)
 }
@@ -139,7 +153,8 @@ pub fn Job.report(edit self, stage: Str, finished: Work, now: MonotonicTime) fai
 fn Job.timing(self, now: MonotonicTime) -> Timing {
   if @stopwatch.is_paused { return :in_pause }
   elapsed = @stopwatch.working_time(now)
-  if elapsed > @options.stall_limit { :after_stall(elapsed) } else { :running(elapsed) }
+  if elapsed > @options.stall_limit { return :after_stall(elapsed) }
+  if elapsed < @backlog_left { :in_backlog(elapsed) } else { :running(elapsed) }
 }
 
 // Replaces a stage's total, which includes the work that's already done.
@@ -167,7 +182,10 @@ pub fn Job.revise(edit self, stage: Str, total: Work, now: MonotonicTime) fails 
   found.revise(total)
 
   // A job that had nothing to do wasn't being slow.
-  if was_complete { @stopwatch.discard_working_time(now) }
+  if was_complete {
+    @stopwatch.discard_working_time(now)
+    @backlog_left = backlog_span
+  }
 }
 
 // Pausing a job that's paused does nothing, and nor does resuming one that isn't.
@@ -232,16 +250,14 @@ pub fn Job.outlook(self, now: MonotonicTime) -> Outlook {
 
   if @is_complete() { return :complete }
 
-  match @timing(now) {
-    :in_pause => :paused
-    :after_stall(waited) => :stalled(waited)
-    :running(waited) => {
-      // After a long pause, the job has to show that it can still advance.
-      if @stopwatch.silence(now) > @options.stall_limit { return :warming_up }
-      seconds = forecast.seconds_left(@stages, @options.warm_up) else return :warming_up
-      :time_left(forecast.time_left(seconds, waited))
-    }
-  }
+  if @stopwatch.is_paused { return :paused }
+  waited = @stopwatch.working_time(now)
+  if waited > @options.stall_limit { return :stalled(waited) }
+
+  // After a long pause, the job has to show that it can still advance.
+  if @stopwatch.silence(now) > @options.stall_limit { return :warming_up }
+  seconds = forecast.seconds_left(@stages, @options.warm_up) else return :warming_up
+  :time_left(forecast.time_left(seconds, waited))
 }
 
 // The claims above are written in terms of these definitions, which are never compiled.

@@ -170,6 +170,14 @@ test "a batch that ends an outage isn't taken to have cost nothing" {
   expect job.predicts(111s, 80s, 1.2)
 }
 
+test "reports are timed again 50 ms after an outage, however close together they come" {
+  var job = copy_job(1000, 0)
+  for tick in 0..50 { job.report("copy", Work { items: 1 }, at(1h + tick * 1ms)) }
+  expect job.costs("copy") is none
+  job.report("copy", Work { items: 1 }, at(1h + 50ms))
+  expect job.item_costs("copy", 0.001)
+}
+
 test "files that are declared just as they're reported aren't taken to have cost nothing" {
   var job = steady_job()
   job.revise("copy", Work { items: 10 }, at(10s))

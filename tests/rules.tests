@@ -78,7 +78,8 @@ data Model {
   stages: List<ModelStage>,
   is_paused: Bool = false,
   since_advance: Duration = 0s,
-  unexcused: Duration = 0s,  // The part of since_advance when it had work, and wasn't paused.
+  unexcused: Duration = 0s,      // The part of since_advance when it had work, and wasn't paused.
+  since_drop: Duration = 8760h,  // The working time since some was last dropped.
 }
 
 fn Model.is_complete(self) -> Bool { @stages.all(stage => stage.is_finished()) }
@@ -96,7 +97,10 @@ fn Model.is_warm(self) -> Bool {
 
 fn Model.wait(edit self, length: Duration) {
   @since_advance += length
-  if not @is_paused and not @is_complete() { @unexcused += length }
+  if not @is_paused and not @is_complete() {
+    @unexcused += length
+    @since_drop += length
+  }
 }
 
 // Returns false if the call should be refused.
@@ -110,22 +114,21 @@ fn Model.make(edit self, call: Call) -> Bool {
       if done == stage.done { return true }
 
       stage.done = done
-      if is_working {
-        ends_stall = @unexcused > @setting.stall_limit
-        if stage.ended_stall or not ends_stall {
-          stage.timed += @unexcused
-          if units != :zero { stage.has_timed_units = true }
-        }
-
-        stage.ended_stall = ends_stall
+      ends_stall = @unexcused > @setting.stall_limit
+      if not is_working or (ends_stall and not stage.ended_stall) { @since_drop = 0s }
+      if @since_drop >= 50ms {
+        stage.timed += @unexcused
+        if units != :zero { stage.has_timed_units = true }
       }
 
+      if is_working { stage.ended_stall = ends_stall }
       @since_advance = 0s
       @unexcused = 0s
     }
     :revise(name, items, units) => {
       total = revised(@stages[Int(name)].done, items, units)
       if total.items == 0 and total.units > 0 { return false }
+      if @is_complete() { @since_drop = 0s }
       @stages[Int(name)].total = total
       if @is_complete() { @unexcused = 0s }
     }
