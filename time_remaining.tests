@@ -371,6 +371,16 @@ test "a stage that finished without being timed doesn't make the others look qui
   expect job.offers(1h, 5s, 20s)
 }
 
+test "a stage whose bytes were never timed doesn't make the others look quick" {
+  total = Work { items: 4, units: 1000 }
+  var job = Job([Stage { name: "copy", total }, Stage { name: "verify", total }], at(0s))
+  for second in 1..=3 { job.report("copy", Work { items: 1 }, at(second * 1s)) }
+  job.pause(at(28s))
+  job.report("copy", Work { items: 1, units: 1000 }, at(28.1s))
+  job.resume(at(40s))
+  expect job.outlook(at(40s)) == :warming_up
+}
+
 test "units that never came leave no time or fraction to a finished stage" {
   stages = [
     Stage { name: "copy", total: Work { items: 2, units: 1000 } },
