@@ -128,6 +128,31 @@ test "exact costs are never ruled out, in any order of files" (
   }
 }
 
+type FewUnits = Int where 0 <= it <= 2
+
+// The two stages are alike, so the weights are right. Some of the first's files end in a pause.
+test "a stage lends its true time or none, whichever of its files were timed" (
+  item_ms: Cost,
+  unit_ms: Cost,
+  files: List<(FewUnits, Bool)>,
+) {
+  sizes = files.map(file => Int(file.0))
+  total = total_of(sizes)
+  var now = MonotonicTime.distant_past(), whole = 0s
+  stages = [Stage { name: "copy", total }, Stage { name: "verify", total }]
+  var job = Job(stages, now, Options { warm_up: 1ms })
+  for index, (_, ends_in_pause) in files {
+    length = (item_ms + sizes[index] * unit_ms) * 1ms
+    now += length
+    whole += length
+    if ends_in_pause { job.pause(now) }
+    job.report("copy", Work { items: 1, units: sizes[index] }, now)
+    job.resume(now)
+  }
+
+  if job.outlook(now) is :time_left(left) { expect left.low <= whole <= left.high }
+}
+
 type Pieces = Int where 1 <= it <= 30
 
 // Each item pays its overhead when it's opened, and then goes in equal pieces.
