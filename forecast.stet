@@ -53,25 +53,34 @@ pub fn seconds_left(stages: Map<Text, Progress>, warm_up: Duration) -> Seconds? 
   claim if result is not none { micros_timed(stages.entry_list()) >= warm_up.micros() }
 
   var left = Seconds { low: 0.0, high: 0.0 }, known = left
-  var timed = 0s, known_weight = 0.0, unknown_weight = 0.0
+  var known_weight = 0.0, unknown_weight = 0.0, needs_weights = false
+  var timed_for_left = 0s, timed_for_known = 0s
   for _, stage in stages {
-    invariant timed.micros() + micros_timed(_rest.entry_list()) <= micros_timed(stages.entry_list())
+    invariant max(timed_for_left, timed_for_known).micros() + micros_timed(_rest.entry_list())
+      <= micros_timed(stages.entry_list())
 
     weight = F64(stage.weight)
     if stage.whole_time(warm_up) is some(whole) {
-      timed += stage.meter.timed
+      timed_for_known += stage.meter.timed
       known = known.plus(whole)
       known_weight += weight
     }
 
     if stage.is_finished() { continue }
     match stage.time_left(warm_up) {
-      some(seconds) => left = left.plus(seconds)
-      none => unknown_weight += weight * (1.0 - stage.fraction)
+      some(seconds) => {
+        timed_for_left += stage.meter.timed
+        left = left.plus(seconds)
+      }
+      none => {
+        needs_weights = true
+        unknown_weight += weight * (1.0 - stage.fraction)
+      }
     }
   }
 
-  if timed < warm_up { return none }
+  if not needs_weights and timed_for_left >= warm_up { return left }
+  if timed_for_known < warm_up { return none }
   left.plus(known.times(unknown_weight / known_weight).widened(weight_doubt))
 }
 

@@ -171,9 +171,9 @@ pub fn Meter.costs(self) -> Costs? {
   }
 }
 
-// How long some work takes at the average pace so far, or none if nothing has been timed.
+// How long some work takes at the average pace so far, or none if there's no telling.
 pub fn Meter.average_time(self, work: Work) -> Seconds? {
-  at_average_pace(try @fit, Sample.of(work))
+  at_average_pace(try @fit_for(work), Sample.of(work))
 }
 
 // Returns none if nothing has been timed, or if the work has units and none have been timed, since

@@ -381,6 +381,13 @@ test "a stage whose bytes were never timed doesn't make the others look quick" {
   expect job.outlook(at(40s)) == :warming_up
 }
 
+test "a stage whose bytes were never timed still predicts its own empty files" {
+  var job = copy_job(101, 1000)
+  job.report("copy", Work { items: 1, units: 1000 }, at(1h))  // This ends an outage.
+  for second in 1..=10 { job.report("copy", Work { items: 1 }, at(1h + second * 1s)) }
+  expect job.predicts(1h + 10s, 90s, 1.21)
+}
+
 test "units that never came leave no time or fraction to a finished stage" {
   stages = [
     Stage { name: "copy", total: Work { items: 2, units: 1000 } },

@@ -84,15 +84,20 @@ data Model {
 
 fn Model.is_complete(self) -> Bool { @stages.all(stage => stage.is_finished()) }
 
+fn ModelStage.needs_no_guess(self, warm_up: Duration) -> Bool {
+  knows_units_left = @has_timed_units or @done.units == @total.units
+  @is_finished() or (@timed >= warm_up and knows_units_left)
+}
+
 fn Model.is_warm(self) -> Bool {
+  warm_up = @setting.warm_up
   var timed = 0s
   for stage in @stages {
-    knows_units = stage.has_timed_units or stage.done.units == stage.total.units
-    can_predict = stage.timed >= @setting.warm_up and knows_units
-    if stage.is_finished() or can_predict { timed += stage.timed }
+    knows_units_done = stage.has_timed_units or stage.done.units == 0
+    if stage.needs_no_guess(warm_up) and knows_units_done { timed += stage.timed }
   }
 
-  timed >= @setting.warm_up
+  timed >= warm_up or @stages.all(stage => stage.needs_no_guess(warm_up))
 }
 
 fn Model.wait(edit self, length: Duration) {
