@@ -333,6 +333,18 @@ test "empty files say nothing about the bytes that are left" {
   expect job.outlook(at(10s)) == :warming_up
 }
 
+test "what empty files have cost isn't forgotten while a stage's bytes are still to come" {
+  stages = [
+    Stage { name: "scan", total: Work { items: 1 } },
+    Stage { name: "copy", total: Work { items: 1000, units: 1000 } },
+  ]
+
+  var job = Job(stages, at(0s))
+  job.report("scan", Work { items: 1 }, at(3s))
+  for i in 1..=500 { job.report("copy", Work { items: 1 }, at(3s + i * 1s)) }
+  expect job.predicts(503s, 500s, 1.2)
+}
+
 test "a stage that hasn't started is predicted from its weight, and later from its own speed" {
   total = Work { items: 100 }
   var job = Job([Stage { name: "scan", total }, Stage { name: "copy", total, weight: 5 }], at(0s))
