@@ -1,7 +1,7 @@
 // Runs simulated copies, and scores every range that's offered against the time that was really
 // left.
 import random
-import time_remaining { Job, Options, Outlook, Seconds, Stage, Work }
+import time_remaining { Job, Options, Outlook, Seconds, Stage, Weight, Work }
 
 const seconds_per_file = 0.02
 const seconds_per_byte = 2e-8
@@ -129,6 +129,30 @@ test "exact costs are never ruled out, in any order of files" (
 }
 
 type FewUnits = Int where 0 <= it <= 2
+
+test "no weight makes a stage's items look quicker than they've been" (
+  scan_ms: Cost,
+  item_ms: Cost,
+  weights: (Weight, Weight),
+  sizes: List<FewUnits>,
+) {
+  var now = MonotonicTime.distant_past()
+  stages = [
+    Stage { name: "scan", total: Work { items: 1 }, weight: weights.0 },
+    Stage { name: "copy", total: total_of(sizes.map(size => Int(size))), weight: weights.1 },
+  ]
+
+  var job = Job(stages, now, Options { warm_up: 1ms })
+  now += scan_ms * 1ms
+  job.report("scan", Work { items: 1 }, now)
+  for index, size in sizes {
+    now += item_ms * 1ms
+    job.report("copy", Work { items: 1, units: size }, now)
+    if job.outlook(now) is :time_left(left) {
+      expect left.high >= (sizes.size - 1 - index) * item_ms * 1ms
+    }
+  }
+}
 
 // The two stages are alike, so the weights are right. Some of the first's files end in a pause.
 test "a stage lends its true time or none, whichever of its files were timed" (
