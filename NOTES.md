@@ -19,7 +19,7 @@
 - A stage with no work has no part in the fraction. Revising a total doesn't change the stage's weight.
 - An unfinished job's fraction is at most 0.999999. Where a stage's costs are in doubt, its fraction is the lowest that they allow.
 - A job warms up until `warm_up` of work has been timed, in stages that are finished or can predict their own time. A stage can once it has been timed for that long, unless it has units left and none have been timed.
-- Any other stage is given as much time for its weight as those take for theirs, from half to double, less its fraction done. A stage has no part in that, or in warming the others up, if none of its work was timed, or if it has done units and none of them were.
+- Any other stage is given as much time for its weight as those take for theirs, from half to double, less its fraction done. If its items have been timed for `warm_up`, the low end is at least their time, and the high end adds it. A stage has no part in that, or in warming the others up, if none of its work was timed, or if it has done units and none of them were.
 - An empty report isn't progress, and nor is a revision.
 - Work that's reported during a pause is counted but not timed, and the working time since the report before it is dropped too.
 - Reports that come within a twentieth of the wait for the one before them arrive together, and share its time. So an item may be reported just before its units, or a batch in many calls.

@@ -52,7 +52,7 @@ pub spec fn share_done(stages: [MapEntry<Text, Progress>], done: F64, whole: F64
 pub fn seconds_left(stages: Map<Text, Progress>, warm_up: Duration) -> Seconds? {
   claim if result is not none { micros_timed(stages.entry_list()) >= warm_up.micros() }
 
-  var left = Seconds { low: 0.0, high: 0.0 }, known = left
+  var left = Seconds { low: 0.0, high: 0.0 }, known = left, overhead = left
   var known_weight = 0.0, unknown_weight = 0.0, needs_weights = false
   var timed_for_left = 0s, timed_for_known = 0s
   for _, stage in stages {
@@ -75,13 +75,17 @@ pub fn seconds_left(stages: Map<Text, Progress>, warm_up: Duration) -> Seconds? 
       none => {
         needs_weights = true
         unknown_weight += weight * (1.0 - stage.fraction)
+        if stage.overhead_left(warm_up) is some(seconds) { overhead = overhead.plus(seconds) }
       }
     }
   }
 
   if not needs_weights and timed_for_left >= warm_up { return left }
   if timed_for_known < warm_up { return none }
-  left.plus(known.times(unknown_weight / known_weight).widened(weight_doubt))
+
+  // What those stages' items have been seen to cost outranks a guess, which may cover their units.
+  guess = known.times(unknown_weight / known_weight).widened(weight_doubt)
+  left.plus(Seconds { low: max(guess.low, overhead.low), high: guess.high + overhead.high })
 }
 
 pub spec fn micros_timed(stages: [MapEntry<Text, Progress>]) -> Int {

@@ -83,6 +83,12 @@ pub fn Progress.time_left(self, warm_up: Duration) -> Seconds? {
   @meter.predict(@left())
 }
 
+// How long the items that are left should take without their units, or none if it can't tell yet.
+pub fn Progress.overhead_left(self, warm_up: Duration) -> Seconds? {
+  if @meter.timed < warm_up { return none }
+  @meter.predict(Work { items: @left().items })
+}
+
 // How long the stage takes from start to end, or none if it can't tell yet.
 pub fn Progress.whole_time(self, warm_up: Duration) -> Seconds? {
   if @is_finished() { return @meter.average_time(@done) }
