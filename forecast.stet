@@ -54,7 +54,7 @@ pub fn seconds_left(stages: Map<Text, Progress>, warm_up: Duration) -> Seconds? 
 
   var left = Seconds { low: 0.0, high: 0.0 }, known = left, overhead = left
   var known_weight = 0.0, unknown_weight = 0.0, needs_weights = false
-  var timed_for_left = 0s, timed_for_known = 0s
+  var timed_for_left = 0s, timed_for_known = 0s  // The timed work behind left, and behind known.
   for _, stage in stages {
     invariant max(timed_for_left, timed_for_known).micros() + micros_timed(_rest.entry_list())
       <= micros_timed(stages.entry_list())

@@ -85,6 +85,8 @@ pub fn Meter.record(edit self, work: Work, elapsed: Duration) {
   sample = Sample.of(work, elapsed)
   is_together = elapsed <= @slack
   @slack = max(@slack - elapsed, elapsed / together_divisor)
+
+  // A sample holds whole items, so that it has both an item and its overhead.
   match @open_item {
     none if is_together or work.items > 0 => {
       @add_to_history(sample, can_start: not is_together)
