@@ -49,6 +49,7 @@ A Job is a plain value that never reads the clock. Its memory doesn't grow with 
 
 ## Getting good estimates
 - Report at least once in each stall limit, or raise the limit.
+- Work that took no time, such as the part of a download that you already had, makes the job look fast. Leave it out of the total, or report it between `pause` and `resume`.
 - A wide range means that the work so far says little about what's left, as when only large files have been copied and only tiny ones remain. It narrows once both kinds have been seen.
 - Stages may take turns in any order, and each report is charged the time since the job's previous one. Work that runs side by side all the way, such as reading and writing the same bytes, is best declared as one stage.
 - No range foresees a change of speed. After one, it stretches to cover both the average pace and the recent one.
@@ -57,22 +58,23 @@ A Job is a plain value that never reads the clock. Its memory doesn't grow with 
 - The job is complete, and its fraction is 1, exactly when every stage has done all its declared items.
 - The fraction is always from 0 to 1, and no report, pause or resume makes it go back.
 - A new job has just the stages and totals that it was given. A report adds exactly its work to its own stage, and a revision sets its stage's total and changes no other count. Each of the three is refused exactly for the reasons above, and then changes nothing.
-- A report after a pause of any length leaves the costs just as they'd be with that time cut out. Pausing, resuming and reporting during a pause change no cost.
+- The first report after a pause of any length leaves the costs just as they'd be with that time cut out. That later ones do too is only tested. Pausing, resuming and reporting during a pause change no cost.
 - A job that's neither complete nor paused is called stalled exactly when it has run for longer than your `stall_limit` since it began, last advanced or was reopened. Pauses don't count toward that.
 - No time left is offered when the last report of any work is older than your `stall_limit`, or while the job is paused, or before its stages' timed work adds up to your `warm_up`. How much time each stage is charged is only tested.
-- If a stage reports on time, and then has a pause and one outage, the report that ends the outage changes no cost, even if there was a report in the pause. Other orders of those events are only tested.
+- If a stage reports on time, is paused at once, and has one outage after it resumes, the report that ends the outage changes no cost, even if there was a report in the pause. Other orders of those events are only tested.
 - No range, for the time left or for a cost, is negative or upside down.
 - A stage keeps at most 64 samples, however many reports it gets.
 - No sum of integers overflows, and no index is out of range.
 
 The claims are on Job's methods in time_remaining.stet, and those about several calls are in proved.stet.
 
-The proofs don't say that an estimate is accurate, and don't rule out NaN. That the predicted seconds and the fraction are neither negative nor NaN is checked on every call, and a panic there would be a bug in this package. So what's proved of `outlook` and `fraction` is for calls that pass those checks.
+The proofs don't say that a time is ever offered, that the fraction moves before the end, or that either is accurate. Nor do they rule out NaN. That the predicted seconds and the fraction are neither negative nor NaN is checked on every call, and a panic there would be a bug in this package. So what's proved of `outlook` and `fraction` is for calls that pass those checks.
 
 ## What's only tested
 - That an estimate is offered as soon as the job has warmed up, and which reports are timed. These are compared with a model on generated calls, under four sets of options.
 - That the range is good. In simulated copies of five mixes of files, with up to heavy jitter, it holds the true time at least nine times in ten. At a steady speed, its high end is typically under 1.3 times its low end.
 - That it's as reliable for a two-stage backup with pauses, outages and revisions. It's as narrow too if the stages take turns, and typically within a factor of 3 if one follows the other.
 - That the range stretches when a job speeds up or slows down, and how a stage is estimated from its weight.
-- That the two costs are separated correctly, and that a stage's fraction is the lowest that they allow.
+- That no outage, pause or reopening makes a batch of work look quicker than it was.
+- That the two costs are separated correctly, even partway through an item or when a batch takes many calls, and that a stage's fraction is the lowest that they allow.
 - That no cost is NaN or infinite, and that the checks above never fail, on generated sizes, times and options.
