@@ -282,6 +282,15 @@ test "a caller's stall limit decides when a job is stalled, and which reports ar
   expect job.item_costs("copy", stall_limit.float_seconds())
 }
 
+test "two outages in a row aren't taken for slow work" {
+  var job = steady_job()
+  job.report("copy", Work { items: 1 }, at(3610s))
+  for second in 7210..=7220 { job.report("copy", Work { items: 1 }, at(second * 1s)) }
+  :time_left(left) = job.outlook(at(7220s)) else panic("the job has warmed up")
+  expect left.low <= 78s <= left.high < 100s
+  expect job.item_costs("copy", 1.0)
+}
+
 test "a steady job gets a narrow range, which follows its totals" {
   var job = steady_job()
   expect job.predicts(10s, 90s, 1.21)
