@@ -133,6 +133,9 @@ pub fn Job.report(edit self, stage: Str, finished: Work, now: MonotonicTime) fai
     every name: Text { identical(@meter(name), (old self).meter(name)) }
   }
 
+  // No stall is ever timed as work, whatever came before it.
+  claim if (old self).waited(now) > @options.stall_limit { @has_same_costs(old self) }
+
   found = @stages.get(stage) else fail :unknown_stage(stage)
   if not finished.fits_in(found.left()) { fail :exceeds_total(stage) }
   if finished.is_empty() { return }
@@ -167,6 +170,7 @@ pub fn Job.revise(edit self, stage: Str, total: Work, now: MonotonicTime) fails 
   claim if succeeds { @total(stage) == total } else { identical(self, old self) }
   claim every name: Text { name == stage or @total(name) == (old self).total(name) }
   claim every name: Text { @done(name) == (old self).done(name) }
+  claim @has_same_costs(old self)
   claim @last_advance() == (old self).last_advance()
   claim @stopwatch.is_paused == old @stopwatch.is_paused
   claim if succeeds and (old self).every_item_is_done() {

@@ -267,6 +267,21 @@ test "nothing that upsets a job makes its work look quicker than it is" (
   }
 }
 
+// Every item takes a second. It may follow an outage, and may be reported in a pause.
+test "no run of outages makes work look slower than it is" (items: List<(Bool, Bool, Bool)>) {
+  var now = MonotonicTime.distant_past()
+  total = Work { items: 1 << 40 }
+  var job = Job([Stage { name: "copy", total }, Stage { name: "verify", total }], now)
+  for (is_verified, follows_outage, ends_in_pause) in items {
+    stage = if is_verified { "verify" } else { "copy" }
+    now += if follows_outage { 1h } else { 1s }
+    if ends_in_pause { job.pause(now) }
+    job.report(stage, Work { items: 1 }, now)
+    job.resume(now)
+    if job.costs(stage) is some(costs) { expect costs.per_item.high <= 1.0001 }
+  }
+}
+
 // A cost's range has no margin of its own, so this allows for rounding.
 fn holds(range: Seconds, truth: F64) -> Bool { range.low * 0.9999 <= truth <= range.high * 1.0001 }
 
