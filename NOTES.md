@@ -4,7 +4,6 @@
 - **Does paused time count toward the stall limit?** SPEC.md can be read both ways, so both are honored. A pause never makes a job stalled. But if the last progress is older than the limit, pauses included, no time is offered: the job is warming up until it advances again.
 - **Should a pause be detected without being told?** It's taken that the caller says when the job pauses and resumes. A silence that nobody announced is a stall, or is timed as work if it's within the limit. One of 24 s, after 20 s of work, gives 100 s to 55 minutes when 79 s are left.
 - **Can stages run at the same time?** It's taken that they share one timeline, in any order, and that their times add up. If two are always reported together, the second is never timed and rests on its weight, which gives 68 to 162 s when 50 s are left.
-- **Are two stalls in a row slow work, or two outages?** It's taken that they're slow work, if a stage's own reports end both. So two one-hour outages with one item between them give 11 to 80 minutes when 48 s are left. Yet slow work that takes several calls to report never has two in a row, so it gets no estimate, or keeps an old one. The alternative is never to time a stall, and have such callers raise the limit.
 - **Should a quick stage go on resting on its weight?** It does until it has been timed for `warm_up`, however far it has come. One that takes 1% of the time in turns with another, at equal weights, gives 14 to 31 s when 10 s are left. The alternative is to trust its own speed once the job has warmed up.
 - **Should a time be offered before any item has finished?** It is, and an item's overhead is taken to be at most twice the longest gap between reports. That misses one that's paid when a file is closed: during a first large file, 10,000 tiny ones can be given 22 s at most when they need 200 s. The alternative is no estimate during the first of several items.
 - **Should work that took no time, such as skipped files, be told apart?** It's timed like any other, unless it's reported in a pause. Reporting 900 of 1000 items as a job begins gives 9 s at most when 95 s are left. The alternative is a call that counts work without timing it.
@@ -17,6 +16,7 @@
 5. Many tiny files are estimated by what tiny files cost, and not by their bytes.
 6. The fraction done never goes back, unless I revise the totals.
 7. A call that's refused changes nothing.
+8. No stall is ever timed as work, however many there are and whatever comes between them.
 
 ## Other rules
 - A stage is finished when its items are, even if some of its declared units never came. A job with no items is complete, and a revision can reopen a complete job.
@@ -28,9 +28,9 @@
 - Work that's reported during a pause is counted but not timed, and the working time since the report before it is dropped too.
 - Reports that come within a twentieth of the wait for the one before them arrive together, and share its time. So an item may be reported just before its units, or a batch in many calls.
 - An item's first piece may or may not hold its overhead, so it doesn't set the cost of a unit until the item is finished. If it's the only piece that has been timed, a unit may cost anything from nothing to what it did there. The low end of the range supposes that an item under way has paid its overhead.
-- A report that ends a stall isn't timed, unless the stage's previous report outside a pause ended one too.
+- A report that ends a stall is counted but not timed.
 - The time that a job spends complete, before it's reopened, is treated as a pause, and the working time since its last report is dropped too.
-- Work that's reported within 50 ms of working time after a report in a pause, an untimed stall or a reopening isn't timed either, since it was probably done in the time that was dropped.
+- Work that's reported within 50 ms of working time after a report in a pause, a stall or a reopening isn't timed either, since it was probably done in the time that was dropped.
 - Between reports, the low end of the range counts down to zero, and the high end stays.
 - A time that's earlier than that of the latest progress, pause or resume counts as that time.
 - A time left that's too long for a Duration (36,000 years) is given as the longest one.

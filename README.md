@@ -48,7 +48,7 @@ The first three fail with a `Refusal` for an unknown or duplicate stage, units w
 A Job is a plain value that never reads the clock. Its memory doesn't grow with the number of reports, and a report takes under a microsecond.
 
 ## Getting good estimates
-- Report at least once in each stall limit, or raise the limit.
+- Report at least once in each stall limit, since a report that ends a stall is never timed. A job whose every report comes later than that gets no estimate, and needs a higher `stall_limit`. If only some items outlast the limit, their time is left out and the range runs low.
 - Work that took no time, such as the part of a download that you already had, makes the job look fast. Leave it out of the total, or report it between `pause` and `resume`.
 - A wide range means that the work so far says little about what's left, as when only large files have been copied and only tiny ones remain. It narrows once both kinds have been seen.
 - Stages may take turns in any order, and each report is charged the time since the job's previous one. Work that runs side by side all the way, such as reading and writing the same bytes, is best declared as one stage.
@@ -61,7 +61,7 @@ A Job is a plain value that never reads the clock. Its memory doesn't grow with 
 - The first report after a pause of any length leaves the costs just as they'd be with that time cut out. That later ones do too is only tested. Pausing, resuming and reporting during a pause change no cost.
 - A job that's neither complete nor paused is called stalled exactly when it has run for longer than your `stall_limit` since it began, last advanced or was reopened. Pauses don't count toward that.
 - No time left is offered when the last report of any work is older than your `stall_limit`, or while the job is paused, or before its stages' timed work adds up to your `warm_up`. How much time each stage is charged is only tested.
-- If a stage reports on time, is paused at once, and has one outage after it resumes, the report that ends the outage changes no cost, even if there was a report in the pause. Other orders of those events are only tested.
+- No stall is timed as work. A report that ends one changes no cost, whatever came before it, and the next report's wait starts from there. No revision changes a cost either.
 - No range, for the time left or for a cost, is negative or upside down.
 - A stage keeps at most 64 samples, however many reports it gets.
 - No sum of integers overflows, and no index is out of range.

@@ -6,16 +6,12 @@ pub type Weight = Int where it >= 1
 
 pub type Elapsed = Duration where it >= 0s
 
-// When a report's work was done, in terms of the working time since the job last advanced.
-pub type Timing = running(Elapsed) | after_stall(Elapsed) | in_backlog(Elapsed) | in_pause
-
 pub type Progress {
   pub readonly weight: Weight,
   pub readonly total: Work,
   pub readonly done: Work,
   pub readonly meter: Meter,
   pub readonly fraction: F64,  // It's held level if newer costs would make it smaller.
-  had_stalled: Bool,           // Whether the last report outside a pause ended a stall.
 } where done.fits_in(total)
   claim not (@fraction < 0.0)
 
@@ -27,7 +23,7 @@ pub spec fn Progress.follows(self, earlier: Progress) -> Bool {
 }
 
 pub fn Progress.new(weight: Weight, total: Work) -> Progress {
-  Progress { weight, total, done: Work {}, meter: Meter(), fraction: 0.0, had_stalled: false }
+  Progress { weight, total, done: Work {}, meter: Meter(), fraction: 0.0 }
 }
 
 // Items alone decide this, since a file may turn out to be smaller than it was declared to be.
@@ -37,26 +33,15 @@ pub fn Progress.left(self) -> Work {
   Work { items: @total.items - @done.items, units: @total.units - @done.units }
 }
 
-pub fn Progress.advance(edit self, work: Work, timing: Timing) {
+// charged is the time that the work is taken to have needed, or none if it isn't timed.
+pub fn Progress.advance(edit self, work: Work, charged: Elapsed?) {
   require not work.is_empty(), work.fits_in(@left())
 
   claim @follows(old self)
 
   @done = Work { items: @done.items + work.items, units: @done.units + work.units }
-  if @time_charged(timing) is some(elapsed) { @meter.record(work, elapsed) }
-  if timing is not :in_pause { @had_stalled = timing is :after_stall(_) }
+  if charged is some(elapsed) { @meter.record(work, elapsed) }
   @fraction = max(@fraction, @least_fraction())
-}
-
-// The time that a report is taken to have needed, or none if it says nothing about the speed.
-pub fn Progress.time_charged(self, timing: Timing) -> Elapsed? {
-  match timing {
-    :running(elapsed) => elapsed
-    // One stall is an outage. Stalls in a row are slow work.
-    :after_stall(elapsed) => if @had_stalled { elapsed } else { none }
-    // Some of this work was done in time that isn't counted, so it would make the stage look fast.
-    :in_backlog(_) | :in_pause => none
-  }
 }
 
 pub fn Progress.revise(edit self, total: Work) {

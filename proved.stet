@@ -51,25 +51,25 @@ pub fn silence_is_a_stall(
   proof_only(is_stalled == (ran > job.stall_limit() and not quiet.every_item_is_done()))
 }
 
-// One outage is never timed as work, even if there was a report in a pause before it.
+// An outage is never timed as work, even after another one, or after a report in a pause.
 pub fn outage_changes_no_cost(
   job: Job,
   stage: Str,
-  on_time: Work,
+  earlier: Work,
   in_pause: Work,
   late: Work,
   reported_at: MonotonicTime,
   resumed_at: MonotonicTime,
   now: MonotonicTime,
 ) -> ProofOnly<Bool> {
-  proved require job.is_running_at(reported_at) and job.waited(reported_at) <= job.stall_limit()
+  proved require job.is_running_at(reported_at)
   proved require now - resumed_at > job.stall_limit()
-  require reported_at <= resumed_at, not on_time.is_empty()
+  require reported_at <= resumed_at, not earlier.is_empty()
 
   claim result
 
   var before = copy job
-  before.report(stage, on_time, reported_at) catch _ { return proof_only(true) }
+  before.report(stage, earlier, reported_at) catch _ { return proof_only(true) }
 
   var after = copy before
   after.pause(reported_at)

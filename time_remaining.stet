@@ -7,7 +7,7 @@ must only panic explicitly
 
 import ./forecast
 import ./meter
-import ./progress { Progress, Timing }
+import ./progress { Progress }
 import ./stopwatch { Stopwatch }
 import ./work
 
@@ -143,21 +143,15 @@ pub fn Job.report(edit self, stage: Str, finished: Work, now: MonotonicTime) fai
   // A complete job is idle, though its last units may still come in. The first test is only there
   // to spare most reports a look at every stage.
   is_idle = found.is_finished() and @is_complete()
-  timing = if is_idle { Timing.in_pause } else { @timing(now) }
-  @backlog_left = match timing {
-    :in_backlog(elapsed) => @backlog_left - elapsed
-    else => if found.time_charged(timing) is none { backlog_span } else { 0s }
-  }
-
-  @stages[stage].advance(finished, timing)
-  @stopwatch.mark_advance(now)
-}
-
-fn Job.timing(self, now: MonotonicTime) -> Timing {
-  if @stopwatch.is_paused { return :in_pause }
   elapsed = @stopwatch.working_time(now)
-  if elapsed > @options.stall_limit { return :after_stall(elapsed) }
-  if elapsed < @backlog_left { :in_backlog(elapsed) } else { :running(elapsed) }
+  drops_time = is_idle or @stopwatch.is_paused or elapsed > @options.stall_limit
+
+  // Some of a backlog was done in the time that was dropped, so it would make the stage look fast.
+  is_timed = not drops_time and elapsed >= @backlog_left
+  @backlog_left = if drops_time { backlog_span } else { max(@backlog_left - elapsed, 0s) }
+
+  @stages[stage].advance(finished, if is_timed { elapsed } else { none })
+  @stopwatch.mark_advance(now)
 }
 
 // Replaces a stage's total, which includes the work that's already done.

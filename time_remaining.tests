@@ -198,14 +198,14 @@ test "a report in a pause doesn't make the next outage count as work" {
   expect job.item_costs("copy", 1.0)
 }
 
-test "a report in a pause doesn't break a run of slow items" {
+test "stalls on both sides of a report in a pause aren't timed" {
   var job = copy_job(100, 0)
   job.report("copy", Work { items: 1 }, at(1m))
   job.pause(at(1m))
   job.report("copy", Work { items: 1 }, at(2m))
   job.resume(at(2m))
   job.report("copy", Work { items: 1 }, at(3m))
-  expect job.item_costs("copy", 60.0)
+  expect job.costs("copy") is none
 }
 
 test "units that come in after a job is complete aren't charged for the wait" {
@@ -216,10 +216,11 @@ test "units that come in after a job is complete aren't charged for the wait" {
   expect job.done("copy") == Work { items: 1, units: 10 } and job.costs("copy") == before
 }
 
-test "items that all outlast the stall limit are still timed" {
+test "items that all outlast the stall limit are counted, but never timed" {
   var job = copy_job(100, 0)
   for minute in 1..=3 { job.report("copy", Work { items: 1 }, at(minute * 1m)) }
-  expect job.item_costs("copy", 60.0)
+  expect job.done("copy") == Work { items: 3 } and job.costs("copy") is none
+  expect job.outlook(at(3m)) == :warming_up
 }
 
 // Whether the range holds the true time, and neither end is further from it than the factor.

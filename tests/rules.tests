@@ -68,7 +68,6 @@ data ModelStage {
   done: Work = Work {},
   timed: Duration = 0s,
   has_timed_units: Bool = false,
-  ended_stall: Bool = false,  // Whether its last report outside a pause did.
 }
 
 fn ModelStage.is_finished(self) -> Bool { @done.items == @total.items }
@@ -120,13 +119,12 @@ fn Model.make(edit self, call: Call) -> Bool {
 
       stage.done = done
       ends_stall = @unexcused > @setting.stall_limit
-      if not is_working or (ends_stall and not stage.ended_stall) { @since_drop = 0s }
+      if not is_working or ends_stall { @since_drop = 0s }
       if @since_drop >= 50ms {
         stage.timed += @unexcused
         if units != :zero { stage.has_timed_units = true }
       }
 
-      if is_working { stage.ended_stall = ends_stall }
       @since_advance = 0s
       @unexcused = 0s
     }
