@@ -292,6 +292,92 @@ test "two outages in a row aren't taken for slow work" {
   expect job.item_costs("copy", 1.0)
 }
 
+test "after outages, a job warms up again" {
+  var job = steady_job()
+  for time in [3610s, 7210s, 7211s] {
+    job.report("copy", Work { items: 1 }, at(time))
+    expect job.outlook(at(time)) == :warming_up
+  }
+
+  job.report("copy", Work { items: 1 }, at(7212s))
+  expect job.predicts(7212s, 86s, 1.2)
+}
+
+test "items that come to outlast the stall limit aren't offered the old speed" {
+  var job = copy_job(100, 100_000)
+  for second in 1..=10 {
+    job.report("copy", Work { items: 1, units: 1000 }, at(second * 1s))
+  }
+
+  before = job.costs("copy")
+  calls: List<Work> =
+    each([Work { items: 1, units: 1000 }], [Work { units: 1000 }, Work { items: 1 }])
+  for minute in 1..=10 {
+    for index, call in calls {
+      now = at(10s + minute * 1m + index * 10us)
+      job.report("copy", call, now)
+      expect job.outlook(now) == :warming_up and job.costs("copy") == before
+    }
+  }
+}
+
+// Two items come 0.3 s apart, once a minute.
+const pair_times: List<Duration> = List.filled_by(20, i => (i / 2 + 1) * 1m + i % 2 * 300ms)
+
+test "scraps of work between stalls don't add up to a warm-up" {
+  var job = copy_job(100, 0)
+  for time in pair_times {
+    job.report("copy", Work { items: 1 }, at(time))
+    expect job.outlook(at(time)) == :warming_up
+  }
+}
+
+test "a higher stall limit gets slow work an estimate" {
+  var job = copy_job(100, 0, Options { stall_limit: 120s })
+  for time in pair_times { job.report("copy", Work { items: 1 }, at(time)) }
+  expect job.outlook(at(600.3s)) is :time_left(left) and left.low <= 2400s <= left.high
+}
+
+test "a job only warms up again if its silence was over the stall limit" {
+  var on_time = steady_job(), late = steady_job()
+  on_time.report("copy", Work { items: 1 }, at(40s))
+  expect on_time.outlook(at(40s)) is :time_left(_)
+  expect on_time.costs("copy") is some(costs) and costs.per_item.low.is_near(40.0 / 11.0, 1e-9)
+
+  late.report("copy", Work { items: 1 }, at(40.001s))
+  expect late.outlook(at(40.001s)) == :warming_up and late.item_costs("copy", 1.0)
+}
+
+test "a job warms up again after a stall that ends in a pause, but not after the pause alone" {
+  (paused_at, has_stalled) = each((50s, true), (10s, false))
+  var job = steady_job()
+  job.pause(at(paused_at))
+  job.report("copy", Work { items: 1 }, at(51s))
+  job.resume(at(52s))
+  for time in [52s, 53s] {
+    outlook = job.outlook(at(time))
+    expect if has_stalled { outlook == :warming_up } else { outlook is :time_left(_) }
+    job.report("copy", Work { items: 1 }, at(time + 1s))
+  }
+
+  expect job.predicts(54s, 87s, 1.2)
+}
+
+test "a job warms up again after a stall that a revision ends, but not after being complete" {
+  (completed_at, has_stalled) = each((50s, true), (40s, false))
+  var job = steady_job()
+  job.revise("copy", Work { items: 10, units: 1 }, at(completed_at))
+  if each(false, true) { job.report("copy", Work { units: 1 }, at(30m)) }
+  done = job.done("copy") else panic("there's such a stage")
+  job.revise("copy", Work { ..done, items: 100 }, at(1h))
+  job.report("copy", Work { items: 1 }, at(1h + 1s))
+  outlook = job.outlook(at(1h + 1s))
+  expect if has_stalled { outlook == :warming_up } else { outlook is :time_left(_) }
+
+  job.report("copy", Work { items: 1 }, at(1h + 2s))
+  expect job.predicts(1h + 2s, 88s, 1.2)
+}
+
 test "a steady job gets a narrow range, which follows its totals" {
   var job = steady_job()
   expect job.predicts(10s, 90s, 1.21)
