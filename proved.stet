@@ -79,18 +79,44 @@ pub fn outage_changes_no_cost(
   proof_only(after.has_same_costs(before))
 }
 
-pub type Call = report(Text, Work) | pause | resume
+pub type Call = report(Text, Work) | revise(Text, Work) | pause | resume
+
+fn make(edit job: Job, call: Call, now: MonotonicTime) {
+  match call {
+    :report(stage, finished) => job.report(stage, finished, now) catch _ {}
+    :revise(stage, total) => job.revise(stage, total, now) catch _ {}
+    :pause => job.pause(now)
+    :resume => job.resume(now)
+  }
+}
 
 // Only a revision can make the fraction done go back.
 pub fn fraction_never_goes_back(job: Job, call: Call, now: MonotonicTime) -> Bool {
+  require call is not :revise(_, _)
+
   claim result
 
   var later = copy job
-  match call {
-    :report(stage, finished) => later.report(stage, finished, now) catch _ {}
-    :pause => later.pause(now)
-    :resume => later.resume(now)
-  }
-
+  make(edit later, call, now)
   later.fraction() >= job.fraction()
+}
+
+// Whatever calls follow a stall, no time is offered until the stages have been charged another
+// warm_up of work.
+pub fn stall_restarts_warm_up(
+  job: Job,
+  stalled_at: MonotonicTime,
+  calls: [(Call, MonotonicTime)],
+  now: MonotonicTime,
+) -> ProofOnly<Bool> {
+  proved require job.has_stalled_by(stalled_at)
+  proved require stalled_at <= now and every call in calls { stalled_at <= call.1 }
+
+  claim result
+
+  var later = copy job
+  for (call, time) in calls { make(edit later, call, time) }
+
+  is_offered = later.outlook(now) is :time_left(_)
+  proof_only(not is_offered or later.micros_timed() - job.micros_timed() >= job.warm_up().micros())
 }

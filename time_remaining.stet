@@ -239,10 +239,7 @@ pub fn Job.outlook(self, now: MonotonicTime) -> Outlook {
       and not @stopwatch.is_paused
       and not @every_item_is_done())
   claim if result is :stalled(waited) { waited == @waited(now) and waited > @options.stall_limit }
-  claim if result is :time_left(_) {
-    forecast.micros_timed(@stages.entry_list()) >= @options.warm_up.micros()
-  }
-
+  claim if result is :time_left(_) { @micros_timed() >= @options.warm_up.micros() }
   claim if result is :time_left(left) { 0s <= left.low <= left.high }
   claim if now - @last_advance() > @options.stall_limit { result is not :time_left(_) }
 
@@ -282,6 +279,11 @@ pub spec fn Job.last_advance(self) -> MonotonicTime { @stopwatch.last_advance }
 // How long the job has run without advancing.
 pub spec fn Job.waited(self, now: MonotonicTime) -> Duration { @stopwatch.working_time(now) }
 
+// Whether the job is stalled, or was when its pause began.
+pub spec fn Job.has_stalled_by(self, now: MonotonicTime) -> Bool {
+  @waited(now) > @options.stall_limit and not @every_item_is_done()
+}
+
 // Whether the job's clock stands at start, with so_far of waiting that grows unless it's paused.
 spec fn Job.is_waiting_from(self, start: MonotonicTime, so_far: Duration) -> Bool {
   @stopwatch.latest == start and every now: MonotonicTime {
@@ -290,6 +292,11 @@ spec fn Job.is_waiting_from(self, start: MonotonicTime, so_far: Duration) -> Boo
 }
 
 pub spec fn Job.stall_limit(self) -> Duration { @options.stall_limit }
+
+pub spec fn Job.warm_up(self) -> Duration { @options.warm_up }
+
+// All the time that the stages have been charged.
+pub spec fn Job.micros_timed(self) -> Int { forecast.micros_timed(@stages.entry_list()) }
 
 spec fn Job.meter(self, stage: Str) -> meter.Meter? { @stages.get(stage)?.meter }
 

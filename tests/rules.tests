@@ -79,6 +79,7 @@ data Model {
   since_advance: Duration = 0s,
   unexcused: Duration = 0s,      // The part of since_advance when it had work, and wasn't paused.
   since_drop: Duration = 8760h,  // The working time since some was last dropped.
+  timed_since_stall: Duration = 8760h,
 }
 
 fn Model.is_complete(self) -> Bool { @stages.all(stage => stage.is_finished()) }
@@ -90,6 +91,8 @@ fn ModelStage.needs_no_guess(self, warm_up: Duration) -> Bool {
 
 fn Model.is_warm(self) -> Bool {
   warm_up = @setting.warm_up
+  if @timed_since_stall < warm_up { return false }
+
   var timed = 0s
   for stage in @stages {
     knows_units_done = stage.has_timed_units or stage.done.units == 0
@@ -104,6 +107,7 @@ fn Model.wait(edit self, length: Duration) {
   if not @is_paused and not @is_complete() {
     @unexcused += length
     @since_drop += length
+    if @unexcused > @setting.stall_limit { @timed_since_stall = 0s }
   }
 }
 
@@ -122,6 +126,7 @@ fn Model.make(edit self, call: Call) -> Bool {
       if not is_working or ends_stall { @since_drop = 0s }
       if @since_drop >= 50ms {
         stage.timed += @unexcused
+        @timed_since_stall += @unexcused
         if units != :zero { stage.has_timed_units = true }
       }
 
