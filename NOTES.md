@@ -17,6 +17,7 @@
 6. The fraction done never goes back, unless I revise the totals.
 7. A call that's refused changes nothing.
 8. No stall is ever timed as work, however many there are and whatever comes between them.
+9. After a stall, I'm offered no time until `warm_up` of work has been timed since it ended.
 
 ## Other rules
 - A stage is finished when its items are, even if some of its declared units never came. A job with no items is complete, and a revision can reopen a complete job.
@@ -28,7 +29,7 @@
 - Work that's reported during a pause is counted but not timed, and the working time since the report before it is dropped too.
 - Reports that come within a twentieth of the wait for the one before them arrive together, and share its time. So an item may be reported just before its units, or a batch in many calls.
 - An item's first piece may or may not hold its overhead, so it doesn't set the cost of a unit until the item is finished. If it's the only piece that has been timed, a unit may cost anything from nothing to what it did there. The low end of the range supposes that an item under way has paid its overhead.
-- A report that ends a stall is counted but not timed.
+- A stall ends with a report, even one in a later pause, or with a revision that completes the job. The wait for `warm_up` outlasts any pause, completion and reopening that follow.
 - The time that a job spends complete, before it's reopened, is treated as a pause, and the working time since its last report is dropped too.
 - Work that's reported within 50 ms of working time after a report in a pause, a stall or a reopening isn't timed either, since it was probably done in the time that was dropped.
 - Between reports, the low end of the range counts down to zero, and the high end stays.

@@ -115,7 +115,12 @@ pub fn stall_restarts_warm_up(
   claim result
 
   var later = copy job
-  for (call, time) in calls { make(edit later, call, time) }
+  for (call, time) in calls {
+    invariant later.warm_up() == job.warm_up() and later.micros_timed() >= job.micros_timed()
+    invariant later.has_stalled_by(stalled_at) or later.micros_before_stall() >= job.micros_timed()
+
+    make(edit later, call, time)
+  }
 
   is_offered = later.outlook(now) is :time_left(_)
   proof_only(not is_offered or later.micros_timed() - job.micros_timed() >= job.warm_up().micros())

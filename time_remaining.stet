@@ -66,8 +66,14 @@ pub type Job {
   stages: Map<Text, Progress>,
   stopwatch: Stopwatch,
   backlog_left: Duration = 0s,  // Reports aren't timed until there's been this much working time.
+  timed: Duration = 0s,  // The time that all the stages have been charged.
+  timed_before_stall: Duration = 0s,  // The part of that from before the latest stall ended.
 }
   claim every pub method { @options == old @options }
+  claim @timed.micros() == @micros_timed()
+  // Only time that has passed is charged, so no sum of it is too long for a Duration.
+  claim @timed.micros() + @waited(@stopwatch.latest).micros()
+    <= (@stopwatch.latest - MonotonicTime.distant_past()).micros()
 
 pub fn Job.new(stages: [Stage], now: MonotonicTime, options: Options = Options {}) -> Job
     fails Refusal {
@@ -144,11 +150,14 @@ pub fn Job.report(edit self, stage: Str, finished: Work, now: MonotonicTime) fai
   // to spare most reports a look at every stage.
   is_idle = found.is_finished() and @is_complete()
   elapsed = @stopwatch.working_time(now)
-  drops_time = is_idle or @stopwatch.is_paused or elapsed > @options.stall_limit
+  ends_stall = not is_idle and elapsed > @options.stall_limit
+  drops_time = is_idle or @stopwatch.is_paused or ends_stall
 
   // Some of a backlog was done in the time that was dropped, so it would make the stage look fast.
   is_timed = not drops_time and elapsed >= @backlog_left
   @backlog_left = if drops_time { backlog_span } else { max(@backlog_left - elapsed, 0s) }
+  if ends_stall { @timed_before_stall = @timed }
+  if is_timed { @timed += elapsed }
 
   @stages[stage].advance(finished, if is_timed { elapsed } else { none })
   @stopwatch.mark_advance(now)
@@ -179,10 +188,13 @@ pub fn Job.revise(edit self, stage: Str, total: Work, now: MonotonicTime) fails 
   if not found.done.fits_in(total) { fail :exceeds_total(stage) }
   found.revise(total)
 
-  // A job that had nothing to do wasn't being slow.
   if was_complete {
+    // A job that had nothing to do wasn't being slow.
     @stopwatch.discard_working_time(now)
     @backlog_left = backlog_span
+  } else if @stopwatch.working_time(now) > @options.stall_limit and @is_complete() {
+    // This ends a stall, which still counts if the job is reopened.
+    @timed_before_stall = @timed
   }
 }
 
@@ -251,6 +263,9 @@ pub fn Job.outlook(self, now: MonotonicTime) -> Outlook {
 
   // After a long pause, the job has to show that it can still advance.
   if @stopwatch.silence(now) > @options.stall_limit { return :warming_up }
+
+  // After a stall, it has to show that it can keep going.
+  if @timed - @timed_before_stall < @options.warm_up { return :warming_up }
   seconds = forecast.seconds_left(@stages, @options.warm_up) else return :warming_up
   :time_left(forecast.time_left(seconds, waited))
 }
@@ -297,6 +312,8 @@ pub spec fn Job.warm_up(self) -> Duration { @options.warm_up }
 
 // All the time that the stages have been charged.
 pub spec fn Job.micros_timed(self) -> Int { forecast.micros_timed(@stages.entry_list()) }
+
+pub spec fn Job.micros_before_stall(self) -> Int { @timed_before_stall.micros() }
 
 spec fn Job.meter(self, stage: Str) -> meter.Meter? { @stages.get(stage)?.meter }
 

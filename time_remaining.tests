@@ -167,7 +167,9 @@ test "a batch that ends an outage isn't taken to have cost nothing" {
     for call in 0..100 { job.report("copy", Work { items: 1 }, at(time + call * 1us)) }
   }
 
-  expect job.predicts(111s, 80s, 1.2)
+  expect job.outlook(at(111s)) == :warming_up
+  job.report("copy", Work { items: 30 }, at(113s))
+  expect job.predicts(114s, 77s, 1.2)
 }
 
 test "reports are timed again 50 ms after an outage, however close together they come" {
@@ -474,9 +476,9 @@ test "a stage that's under way lends its whole time, done and left, to one that 
 test "a stage that finished without being timed doesn't make the others look quick" {
   total = Work { items: 1 }
   var job = Job(["scan", "copy", "verify"].map(name => Stage { name, total }), at(0s))
-  job.report("scan", total, at(10s))
-  job.report("copy", total, at(1h))  // This ends an outage.
-  expect job.offers(1h, 5s, 20s)
+  job.report("scan", total, at(1h))  // This ends an outage.
+  job.report("copy", total, at(1h + 10s))
+  expect job.offers(1h + 10s, 5s, 20s)
 }
 
 test "a stage whose bytes were never timed doesn't make the others look quick" {

@@ -339,7 +339,7 @@ fn score_backup(files: Files, order: Order, trouble: Trouble, jitter: F64) -> Sc
     total = total_of(sizes[..declared])
     var now = MonotonicTime.distant_past(), worked = 0s, next_look = 3s
     var job = Job([Stage { name: "copy", total, weight: 3 }, Stage { name: "verify", total }], now)
-    var truth = time_for(steps, declared)
+    var truth = time_for(steps, declared), since_outage = 1h, timed_since_outage = 1h
     for index, step in steps {
       // Another quarter of the files turns up whenever the known ones are about to run out.
       if declared < sizes.size and step.file > declared - 100 {
@@ -358,12 +358,23 @@ fn score_backup(files: Files, order: Order, trouble: Trouble, jitter: F64) -> Sc
       if trouble.has_outages and index % 997 == 500 {
         now += rng.between(31, 600) * 1s
         expect job.outlook(now) is :stalled(_)
+        since_outage = 0s
+        timed_since_outage = 0s
       } else {
         while next_look < worked + step.length {
           into_step = max(next_look - worked, 0s)
-          tally.look(job.outlook(now + into_step), truth - into_step)
+          outlook = job.outlook(now + into_step)
+          if timed_since_outage < 2s {
+            expect outlook == :warming_up
+          } else {
+            tally.look(outlook, truth - into_step)
+          }
+
           next_look += 1s
         }
+
+        since_outage += step.length
+        if since_outage >= 50ms { timed_since_outage += step.length }
       }
 
       now += step.length
