@@ -473,6 +473,30 @@ test "a stage that's under way lends its whole time, done and left, to one that 
   expect job.offers(5s, 477.68s, 2125.6s)
 }
 
+test "a quick stage that takes turns with a slow one predicts its own time" {
+  total = Work { items: 100 }
+  var job = Job([Stage { name: "copy", total }, Stage { name: "stamp", total }], at(0s))
+  for round in 1..=90 {
+    job.report("copy", Work { items: 1 }, at(round * 1s - 10ms))
+    job.report("stamp", Work { items: 1 }, at(round * 1s))
+    if round == 3 { expect job.predicts(3s, 97s, 1.5) }
+  }
+
+  expect job.outlook(at(90s)) is :time_left(left) and left.low <= 10s <= left.high < 13s
+}
+
+test "a quick stage that follows a slow one still rests on its weight" {
+  stages = [
+    Stage { name: "scan", total: Work { items: 10 } },
+    Stage { name: "copy", total: Work { items: 1000 } },
+  ]
+
+  var job = Job(stages, at(0s))
+  for second in 1..=10 { job.report("scan", Work { items: 1 }, at(second * 1s)) }
+  for tick in 1..=100 { job.report("copy", Work { items: 1 }, at(10s + tick * 1ms)) }
+  expect job.offers(10.1s, 4.5s, 18s)
+}
+
 test "a stage that finished without being timed doesn't make the others look quick" {
   total = Work { items: 1 }
   var job = Job(["scan", "copy", "verify"].map(name => Stage { name, total }), at(0s))
