@@ -154,6 +154,32 @@ test "no weight makes a stage's items look quicker than they've been" (
   }
 }
 
+type Rounds = Int where 1 <= it <= 20
+type Turns = List<(Cost, Weight)> where 1 <= it.size <= 4
+
+// Each stage does one item in a round, so its reports span at least the rounds after its first.
+test "stages that have taken turns for the warm-up get a narrow, true range at any weights" (
+  turns: Turns,
+  warm_up_rounds: Rounds,
+) {
+  round_time = turns.sum(turn => Int(turn.0)) * 1ms
+  total = Work { items: 40 }
+  stages = List.filled_by(turns.size, i => Stage { name: "{i}", total, weight: turns[i].1 })
+  var now = MonotonicTime.distant_past()
+  var job = Job(stages, now, Options { warm_up: warm_up_rounds * round_time })
+  for round in 1..total.items {
+    for index, (item_ms, _) in turns {
+      now += item_ms * 1ms
+      job.report("{index}", Work { items: 1 }, now)
+    }
+
+    if round <= warm_up_rounds { continue }
+    truth = (total.items - round) * round_time
+    expect job.outlook(now) is :time_left(left)
+      and truth / 2 < left.low <= truth <= left.high < truth * 2
+  }
+}
+
 // The two stages are alike, so the weights are right. Some of the first's files end in a pause.
 test "a stage lends its true time or none, whichever of its files were timed" (
   item_ms: Cost,

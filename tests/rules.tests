@@ -30,10 +30,10 @@ table Amount | count: Int {
 // A revision's amounts are what's left to do.
 type Call = report(Name, Amount, Amount) | revise(Name, Amount, Amount) | pause | resume
 
-fn new_job(items: Int, units: Int, setting: Setting) -> Job {
+fn new_job(items: Int, units: Int, setting: Setting, weight: Weight = 4) -> Job {
   stages = [
     Stage { name: "scan", total: Work { items } },
-    Stage { name: "copying", total: Work { items, units }, weight: 4 },
+    Stage { name: "copying", total: Work { items, units }, weight },
   ]
 
   options = Options { stall_limit: setting.stall_limit, warm_up: setting.warm_up }
@@ -68,6 +68,8 @@ data ModelStage {
   done: Work = Work {},
   timed: Duration = 0s,
   has_timed_units: Bool = false,
+  since_first: Duration? = none,  // The timed work of all stages since this one's first began.
+  span: Duration = 0s,            // What that was at this stage's latest timed report.
 }
 
 fn ModelStage.is_finished(self) -> Bool { @done.items == @total.items }
@@ -86,7 +88,7 @@ fn Model.is_complete(self) -> Bool { @stages.all(stage => stage.is_finished()) }
 
 fn ModelStage.needs_no_guess(self, warm_up: Duration) -> Bool {
   knows_units_left = @has_timed_units or @done.units == @total.units
-  @is_finished() or (@timed >= warm_up and knows_units_left)
+  @is_finished() or (@span >= warm_up and @timed > 0s and knows_units_left)
 }
 
 fn Model.is_warm(self) -> Bool {
@@ -111,6 +113,16 @@ fn Model.wait(edit self, length: Duration) {
   }
 }
 
+fn Model.extend_spans(edit self, reporter: Name) {
+  for name in Name.all {
+    edit stage = @stages[Int(name)]
+    if name != reporter and stage.since_first is none { continue }
+    since_first = (stage.since_first else 0s) + @unexcused
+    stage.since_first = since_first
+    if name == reporter { stage.span = since_first }
+  }
+}
+
 // Returns false if the call should be refused.
 fn Model.make(edit self, call: Call) -> Bool {
   match call {
@@ -128,6 +140,7 @@ fn Model.make(edit self, call: Call) -> Bool {
         stage.timed += @unexcused
         @timed_since_stall += @unexcused
         if units != :zero { stage.has_timed_units = true }
+        @extend_spans(name)
       }
 
       @since_advance = 0s
@@ -193,6 +206,30 @@ fn expect_outlook(job: Job, model: Model, now: MonotonicTime) {
     expect outlook == :warming_up
   } else {
     expect outlook is :time_left(left) and 0s <= left.low <= left.high
+  }
+}
+
+// Each report is one item, and may be made in a pause.
+test "the weights matter just while some stage can't predict its own time" (
+  setting: Setting,
+  steps: List<(Wait, Name, Bool)>,
+) {
+  total = Work { items: steps.size + 100 }
+  var job = new_job(total.items, 0, setting), heavier = new_job(total.items, 0, setting, weight: 8)
+  var model = Model { setting, stages: [ModelStage { total }, ModelStage { total }] }
+  var now = MonotonicTime.distant_past()
+  for (wait, name, in_pause) in steps {
+    now += wait.length
+    model.wait(wait.length)
+    report = Call.report(name, :one, :zero)
+    calls: List<Call> = if in_pause { [:pause, report, :resume] } else { [report] }
+    for call in calls {
+      expect make(edit job, call, now) and make(edit heavier, call, now) and model.make(call)
+    }
+
+    expect_outlook(job, model, now)
+    has_guess = model.stages.any(stage => not stage.needs_no_guess(setting.warm_up))
+    expect (job.outlook(now) != heavier.outlook(now)) == (model.is_warm() and has_guess)
   }
 }
 
