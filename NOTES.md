@@ -4,7 +4,6 @@
 - **Does paused time count toward the stall limit?** SPEC.md can be read both ways, so both are honored. A pause never makes a job stalled. But if the last progress is older than the limit, pauses included, no time is offered: the job is warming up until it advances again.
 - **Should a pause be detected without being told?** It's taken that the caller says when the job pauses and resumes. A silence that nobody announced is a stall, or is timed as work if it's within the limit. One of 24 s, after 20 s of work, gives 100 s to 55 minutes when 79 s are left.
 - **Can stages run at the same time?** It's taken that they share one timeline, in any order, and that their times add up. If two are always reported together, the second is never timed and rests on its weight, which gives 68 to 162 s when 50 s are left.
-- **Should a quick stage go on resting on its weight?** It does until it has been timed for `warm_up`, however far it has come. One that takes 1% of the time in turns with another, at equal weights, gives 14 to 31 s when 10 s are left. The alternative is to trust its own speed once the job has warmed up.
 - **Should a time be offered before any item has finished?** It is, and an item's overhead is taken to be at most twice the longest gap between reports. That misses one that's paid when a file is closed: during a first large file, 10,000 tiny ones can be given 22 s at most when they need 200 s. The alternative is no estimate during the first of several items.
 - **Should work that took no time, such as skipped files, be told apart?** It's timed like any other, unless it's reported in a pause. Reporting 900 of 1000 items as a job begins gives 9 s at most when 95 s are left. The alternative is a call that counts work without timing it.
 
@@ -23,8 +22,9 @@
 - A stage is finished when its items are, even if some of its declared units never came. A job with no items is complete, and a revision can reopen a complete job.
 - A stage with no work has no part in the fraction. Revising a total doesn't change the stage's weight.
 - An unfinished job's fraction is at most 0.999999. Where a stage's costs are in doubt, its fraction is the lowest that they allow.
-- A job warms up until `warm_up` of work has been timed, in stages that are finished or can predict their own time. A stage can once it has been timed for that long, unless it has units left and none have been timed.
-- Any other stage is given as much time for its weight as those take for theirs, from half to double, less its fraction done. If its items have been timed for `warm_up`, the low end is at least their time, and the high end adds it. A stage has no part in that, or in warming the others up, if none of its work was timed, or if it has done units and none of them were.
+- A stage can predict its own time once its timed reports span `warm_up`, unless it has been charged no time at all, or has units left and none were timed. The span runs from the start of its first timed work to the end of its latest, even if those were charged 0 s. It counts all the job's timed work in between, in any stage, and no time that went untimed.
+- While an unfinished stage can't do that, the job warms up until `warm_up` of work has been timed in stages that are finished or can.
+- A stage that can't is then given as much time for its weight as those take for theirs, from half to double, less its fraction done. If its own items have been charged `warm_up`, whatever they span, the low end is at least their time, and the high end adds it. A stage has no part in that, or in warming the others up, if none of its work was timed, or if it has done units and none of them were.
 - An empty report isn't progress, and nor is a revision.
 - Work that's reported during a pause is counted but not timed, and the working time since the report before it is dropped too.
 - Reports that come within a twentieth of the wait for the one before them arrive together, and share its time. So an item may be reported just before its units, or a batch in many calls.

@@ -53,6 +53,7 @@ A Job is a plain value that never reads the clock. Its memory doesn't grow with 
 - Work that took no time, such as the part of a download that you already had, makes the job look fast. Leave it out of the total, or report it between `pause` and `resume`.
 - A wide range means that the work so far says little about what's left, as when only large files have been copied and only tiny ones remain. It narrows once both kinds have been seen.
 - Stages may take turns in any order, and each report is charged the time since the job's previous one. Work that runs side by side all the way, such as reading and writing the same bytes, is best declared as one stage.
+- A stage's time is guessed from its weight until its timed reports span `warm_up`. The span includes other stages' timed work, so a quick stage that takes turns with a slow one soon predicts its own time. It goes on resting on its weight if it has been charged no time at all, or if it has units left and none were timed.
 - No range foresees a change of speed. After one, it stretches to cover both the average pace and the recent one.
 
 ## What's proved
@@ -74,6 +75,7 @@ The proofs don't say that a time is ever offered, that the fraction moves before
 
 ## What's only tested
 - That an estimate is offered as soon as the job has warmed up, and which reports are timed. These are compared with a model on generated calls, under four sets of options.
+- That the weights matter just while some stage can't predict its own time, which is compared with the same model, and that stages that take turns get a true range at any weights.
 - That the range is good. In simulated copies of five mixes of files, with up to heavy jitter, it holds the true time at least nine times in ten. At a steady speed, its high end is typically under 1.3 times its low end.
 - That it's as reliable for a two-stage backup with pauses, outages and revisions, leaving out the warm-up after each outage. It's as narrow too if the stages take turns, and typically within a factor of 3 if one follows the other.
 - That the range stretches when a job speeds up or slows down, and how a stage is estimated from its weight.

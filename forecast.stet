@@ -50,15 +50,10 @@ pub spec fn share_done(stages: [MapEntry<Text, Progress>], done: F64, whole: F64
 // The time left as of the last report, or none if too little work has been timed. A stage that
 // can't predict its own time is given as much for its weight as the others take for theirs.
 pub fn seconds_left(stages: Map<Text, Progress>, warm_up: Duration) -> Seconds? {
-  claim if result is not none { micros_timed(stages.entry_list()) >= warm_up.micros() }
-
   var left = Seconds { low: 0.0, high: 0.0 }, known = left, overhead = left
   var known_weight = 0.0, unknown_weight = 0.0, needs_weights = false
-  var timed_for_left = 0s, timed_for_known = 0s  // The timed work behind left, and behind known.
+  var timed_for_known = 0s  // The timed work behind known.
   for _, stage in stages {
-    invariant max(timed_for_left, timed_for_known).micros() + micros_timed(_rest.entry_list())
-      <= micros_timed(stages.entry_list())
-
     weight = F64(stage.weight)
     if stage.whole_time(warm_up) is some(whole) {
       timed_for_known += stage.meter.timed
@@ -68,10 +63,7 @@ pub fn seconds_left(stages: Map<Text, Progress>, warm_up: Duration) -> Seconds? 
 
     if stage.is_finished() { continue }
     match stage.time_left(warm_up) {
-      some(seconds) => {
-        timed_for_left += stage.meter.timed
-        left = left.plus(seconds)
-      }
+      some(seconds) => left = left.plus(seconds)
       none => {
         needs_weights = true
         unknown_weight += weight * (1.0 - stage.fraction)
@@ -80,16 +72,12 @@ pub fn seconds_left(stages: Map<Text, Progress>, warm_up: Duration) -> Seconds? 
     }
   }
 
-  if not needs_weights and timed_for_left >= warm_up { return left }
+  if not needs_weights { return left }
   if timed_for_known < warm_up { return none }
 
   // What those stages' items have been seen to cost outranks a guess, which may cover their units.
   guess = known.times(unknown_weight / known_weight).widened(weight_doubt)
   left.plus(Seconds { low: max(guess.low, overhead.low), high: guess.high + overhead.high })
-}
-
-pub spec fn micros_timed(stages: [MapEntry<Text, Progress>]) -> Int {
-  stages.sum(stage => stage.value.meter.timed.micros())
 }
 
 // The time since the last report may have gone into the work that's left, or may have been lost, so

@@ -6,12 +6,16 @@ pub type Weight = Int where it >= 1
 
 pub type Elapsed = Duration where it >= 0s
 
+// A part of the job's timeline, which counts only timed work, in any stage.
+data Span { start: Elapsed, end: Elapsed }
+
 pub type Progress {
   pub readonly weight: Weight,
   pub readonly total: Work,
   pub readonly done: Work,
   pub readonly meter: Meter,
   pub readonly fraction: F64,  // It's held level if newer costs would make it smaller.
+  span: Span?,                 // From the start of its first timed work to the end of its latest.
 } where done.fits_in(total)
   claim not (@fraction < 0.0)
 
@@ -23,7 +27,7 @@ pub spec fn Progress.follows(self, earlier: Progress) -> Bool {
 }
 
 pub fn Progress.new(weight: Weight, total: Work) -> Progress {
-  Progress { weight, total, done: Work {}, meter: Meter(), fraction: 0.0 }
+  Progress { weight, total, done: Work {}, meter: Meter(), fraction: 0.0, span: none }
 }
 
 // Items alone decide this, since a file may turn out to be smaller than it was declared to be.
@@ -34,13 +38,18 @@ pub fn Progress.left(self) -> Work {
 }
 
 // charged is the time that the work is taken to have needed, or none if it isn't timed.
-pub fn Progress.advance(edit self, work: Work, charged: Elapsed?) {
+// timed_before is the time that all the job's stages were charged before it.
+pub fn Progress.advance(edit self, work: Work, charged: Elapsed?, timed_before: Elapsed) {
   require not work.is_empty(), work.fits_in(@left())
 
   claim @follows(old self)
 
   @done = Work { items: @done.items + work.items, units: @done.units + work.units }
-  if charged is some(elapsed) { @meter.record(work, elapsed) }
+  if charged is some(elapsed) {
+    @meter.record(work, elapsed)
+    @span = Span { start: @span?.start else timed_before, end: timed_before + elapsed }
+  }
+
   @fraction = max(@fraction, @least_fraction())
 }
 
@@ -64,7 +73,8 @@ fn Progress.least_fraction(self) -> F64 {
 
 // How long the rest of the stage should take, or none if it can't tell yet.
 pub fn Progress.time_left(self, warm_up: Duration) -> Seconds? {
-  if @meter.timed < warm_up { return none }
+  span = try @span
+  if span.end - span.start < warm_up { return none }
   @meter.predict(@left())
 }
 

@@ -7,7 +7,7 @@ must only panic explicitly
 
 import ./forecast
 import ./meter
-import ./progress { Progress }
+import ./progress { Elapsed, Progress }
 import ./stopwatch { Stopwatch }
 import ./work
 
@@ -66,8 +66,8 @@ pub type Job {
   stages: Map<Text, Progress>,
   stopwatch: Stopwatch,
   backlog_left: Duration = 0s,  // Reports aren't timed until there's been this much working time.
-  timed: Duration = 0s,  // The time that all the stages have been charged.
-  timed_before_stall: Duration = 0s,  // The part of that from before the latest stall ended.
+  timed: Elapsed = 0s,  // The time that all the stages have been charged.
+  timed_before_stall: Elapsed = 0s,  // The part of that from before the latest stall ended.
 }
   claim every pub method { @options == old @options }
   claim @timed.micros() == @micros_timed()
@@ -157,9 +157,9 @@ pub fn Job.report(edit self, stage: Str, finished: Work, now: MonotonicTime) fai
   is_timed = not drops_time and elapsed >= @backlog_left
   @backlog_left = if drops_time { backlog_span } else { max(@backlog_left - elapsed, 0s) }
   if ends_stall { @timed_before_stall = @timed }
-  if is_timed { @timed += elapsed }
 
-  @stages[stage].advance(finished, if is_timed { elapsed } else { none })
+  @stages[stage].advance(finished, if is_timed { elapsed } else { none }, @timed)
+  if is_timed { @timed += elapsed }
   @stopwatch.mark_advance(now)
 }
 
@@ -311,7 +311,9 @@ pub spec fn Job.stall_limit(self) -> Duration { @options.stall_limit }
 pub spec fn Job.warm_up(self) -> Duration { @options.warm_up }
 
 // All the time that the stages have been charged.
-pub spec fn Job.micros_timed(self) -> Int { forecast.micros_timed(@stages.entry_list()) }
+pub spec fn Job.micros_timed(self) -> Int {
+  @stages.entry_list().sum(stage => stage.value.meter.timed.micros())
+}
 
 pub spec fn Job.micros_before_stall(self) -> Int { @timed_before_stall.micros() }
 

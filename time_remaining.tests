@@ -497,6 +497,39 @@ test "a quick stage that follows a slow one still rests on its weight" {
   expect job.offers(10.1s, 4.5s, 18s)
 }
 
+test "however long its span, a stage rests on its weight if it has no time or no timed units" {
+  (stamp_time, units, high) = each((0s, 0, 18s), (10ms, 1000, 180s))
+  stages = [
+    Stage { name: "copy", total: Work { items: 90 } },
+    Stage { name: "stamp", total: Work { items: 100, units } },
+  ]
+
+  var job = Job(stages, at(0s)), now = 0s
+  for _ in 0..90 {
+    now += 1s + stamp_time
+    job.report("copy", Work { items: 1 }, at(now - stamp_time))
+    job.report("stamp", Work { items: 1 }, at(now))
+  }
+
+  expect job.offers(now, high / 4, high)
+}
+
+test "a quick stage predicts its own time, even if the slow one has none to lend" {
+  stages = [
+    Stage { name: "copy", total: Work { items: 11, units: 1000 } },
+    Stage { name: "stamp", total: Work { items: 110 } },
+  ]
+
+  var job = Job(stages, at(0s))
+  job.report("copy", Work { items: 1, units: 1000 }, at(1h))  // This ends an outage.
+  for round in 1..=10 {
+    job.report("copy", Work { items: 1 }, at(1h + round * 1s - 10ms))
+    job.report("stamp", Work { items: 1 }, at(1h + round * 1s))
+  }
+
+  expect job.predicts(1h + 10s, 1s, 1.21)
+}
+
 test "a stage that finished without being timed doesn't make the others look quick" {
   total = Work { items: 1 }
   var job = Job(["scan", "copy", "verify"].map(name => Stage { name, total }), at(0s))
