@@ -1,11 +1,7 @@
 # Notes
 
 ## Open questions
-- **Does paused time count toward the stall limit?** SPEC.md can be read both ways, so both are honored. A pause never makes a job stalled. But if the last progress is older than the limit, pauses included, no time is offered: the job is warming up until it advances again.
-- **Should a pause be detected without being told?** It's taken that the caller says when the job pauses and resumes. A silence that nobody announced is a stall, or is timed as work if it's within the limit. One of 24 s, after 20 s of work, gives 100 s to 55 minutes when 79 s are left.
-- **Can stages run at the same time?** It's taken that they share one timeline, in any order, and that their times add up. If two are always reported together, the second is never timed and rests on its weight, which gives 68 to 162 s when 50 s are left.
-- **Should a time be offered before any item has finished?** It is, and an item's overhead is taken to be at most twice the longest gap between reports. That misses one that's paid when a file is closed: during a first large file, 10,000 tiny ones can be given 22 s at most when they need 200 s. The alternative is no estimate during the first of several items.
-- **Should work that took no time, such as skipped files, be told apart?** It's timed like any other, unless it's reported in a pause. Reporting 900 of 1000 items as a job begins gives 9 s at most when 95 s are left. The alternative is a call that counts work without timing it.
+None.
 
 ## Rules that must always hold
 1. I'm told that the job is complete, or shown 100%, only when every item that I declared is done.

@@ -50,9 +50,12 @@ A Job is a plain value that never reads the clock. Its memory doesn't grow with 
 ## Getting good estimates
 - Report at least once in each stall limit, since a report that ends a stall is counted but never timed. A job whose every report comes later than that gets no estimate, and needs a higher `stall_limit`. If only some items outlast the limit, their time is left out and the range runs low.
 - After a stall, the job warms up again until `warm_up` of work has been timed, in any stages. It keeps the costs that it had learned. A pause isn't a stall, and nor is time spent complete.
-- Work that took no time, such as the part of a download that you already had, makes the job look fast. Leave it out of the total, or report it between `pause` and `resume`.
+- Announce each pause with `pause` and `resume`, since a silence within the stall limit is timed as work.
+- A pause never makes a job stalled, but after one that leaves its last report older than the stall limit, it warms up until it advances.
+- A time is offered during the first item, though it may miss an overhead that's paid at an item's end.
+- A report means work that was just done, so reporting skipped work, such as the part of a download that you already had, makes the job look fast. Leave it out of the total, or report it between `pause` and `resume`.
 - A wide range means that the work so far says little about what's left, as when only large files have been copied and only tiny ones remain. It narrows once both kinds have been seen.
-- Stages may take turns in any order, and each report is charged the time since the job's previous one. Work that runs side by side all the way, such as reading and writing the same bytes, is best declared as one stage.
+- Stages share one timeline, and their times add up. They may take turns in any order, and each report is charged the time since the job's previous one. Work that runs side by side all the way, such as reading and writing the same bytes, is best declared as one stage.
 - A stage's time is guessed from its weight until its timed reports span `warm_up`. The span includes other stages' timed work, so a quick stage that takes turns with a slow one soon predicts its own time. It goes on resting on its weight if it has been charged no time at all, or if it has units left and none were timed.
 - No range foresees a change of speed. After one, it stretches to cover both the average pace and the recent one.
 
@@ -64,7 +67,7 @@ A Job is a plain value that never reads the clock. Its memory doesn't grow with 
 - A job that's neither complete nor paused is called stalled exactly when it has run for longer than your `stall_limit` since it began, last advanced or was reopened. Pauses don't count toward that.
 - No time left is offered when the last report of any work is older than your `stall_limit`, or while the job is paused, or before its stages' timed work adds up to your `warm_up`. How much time each stage is charged is only tested.
 - No stall is timed as work. A report that ends one changes no cost, whatever came before it, and the next report's wait starts from there. No revision changes a cost either.
-- Once a job has stalled, no time is offered until its stages have been charged another `warm_up` of work, whatever calls follow. That supposes that none of them is given a time from before the stall.
+- Once a job has stalled, no time is offered until its stages have been charged another `warm_up` of work, whatever calls follow. That supposes that none of them is given a time from before it stalled.
 - No range, for the time left or for a cost, is negative or upside down.
 - A stage keeps at most 64 samples, however many reports it gets.
 - No sum of integers overflows, and no index is out of range.
@@ -79,6 +82,6 @@ The proofs don't say that a time is ever offered, that the fraction moves before
 - That the range is good. In simulated copies of five mixes of files, with up to heavy jitter, it holds the true time at least nine times in ten. At a steady speed, its high end is typically under 1.3 times its low end.
 - That it's as reliable for a two-stage backup with pauses, outages and revisions, leaving out the warm-up after each outage. It's as narrow too if the stages take turns, and typically within a factor of 3 if one follows the other.
 - That the range stretches when a job speeds up or slows down, and how a stage is estimated from its weight.
-- That no outage, pause or reopening makes a batch of work look quicker than it was.
+- That no outage, pause or reopening makes a batch of work look quicker than it was, and that no pause or time spent complete restarts the warm-up.
 - That the two costs are separated correctly, even partway through an item or when a batch takes many calls, and that a stage's fraction is the lowest that they allow.
 - That no cost is NaN or infinite, and that the checks above never fail, on generated sizes, times and options.
