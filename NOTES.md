@@ -27,7 +27,7 @@ None.
 - An item's first piece may or may not hold its overhead, so it doesn't set the cost of a unit until the item is finished. If it's the only piece that has been timed, a unit may cost anything from nothing to what it did there. The low end of the range supposes that an item under way has paid its overhead.
 - A stall ends with a report, even one in a later pause, or with a revision that completes the job. The wait for `warm_up` outlasts any pause, completion and reopening that follow.
 - The time that a job spends complete, before it's reopened, is treated as a pause, and the working time since its last report is dropped too.
-- Work that's reported within 50 ms of working time after a report in a pause, a stall or a reopening isn't timed either, since it was probably done in the time that was dropped.
+- Work that's reported within 50 ms of working time after a stall, a reopening or a report in a pause isn't timed either, since it was probably done in the time that was dropped.
 - Between reports, the low end of the range counts down to zero, and the high end stays.
 - A time that's earlier than that of the latest progress, pause or resume counts as that time.
 - A time left that's too long for a Duration (36,000 years) is given as the longest one.

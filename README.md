@@ -65,8 +65,8 @@ A Job is a plain value that never reads the clock. Its memory doesn't grow with 
 - A new job has just the stages and totals that it was given. A report adds exactly its work to its own stage, and a revision sets its stage's total and changes no other count. Each of the three is refused exactly for the reasons above, and then changes nothing.
 - The first report after a pause of any length leaves the costs just as they'd be with that time cut out. That later ones do too is only tested. Pausing, resuming and reporting during a pause change no cost.
 - A job that's neither complete nor paused is called stalled exactly when it has run for longer than your `stall_limit` since it began, last advanced or was reopened. Pauses don't count toward that.
-- No time left is offered when the last report of any work is older than your `stall_limit`, or while the job is paused, or before its stages' timed work adds up to your `warm_up`. How much time each stage is charged is only tested.
-- No stall is timed as work. A report that ends one changes no cost, whatever came before it, and the next report's wait starts from there. No revision changes a cost either.
+- No time left is offered when the last report of any work is older than your `stall_limit`, or while the job is paused, or before its stages' timed work adds up to your `warm_up`. Exactly how much time each stage is charged is only tested.
+- No stall is timed as work. A report that ends one changes no cost, whatever came before it, and no report is charged more than the working time since the one before it. No revision changes a cost either.
 - Once a job has stalled, no time is offered until its stages have been charged another `warm_up` of work, whatever calls follow. That supposes that none of them is given a time from before it stalled.
 - No range, for the time left or for a cost, is negative or upside down.
 - A stage keeps at most 64 samples, however many reports it gets.

@@ -139,8 +139,9 @@ pub fn Job.report(edit self, stage: Str, finished: Work, now: MonotonicTime) fai
     every name: Text { identical(@meter(name), (old self).meter(name)) }
   }
 
-  // No stall is ever timed as work, whatever came before it.
+  // No stall is ever timed as work, either by the report that ends it or by a later one.
   claim if (old self).waited(now) > @options.stall_limit { @has_same_costs(old self) }
+  claim @micros_timed() - (old self).micros_timed() <= (old self).waited(now).micros()
 
   found = @stages.get(stage) else fail :unknown_stage(stage)
   if not finished.fits_in(found.left()) { fail :exceeds_total(stage) }
