@@ -14,7 +14,7 @@ const nearly_done = 0.999999
 // A likely range for the working time that's left.
 pub type TimeLeft { pub readonly low: Duration, pub readonly high: Duration }
 
-// The fraction done of a job that isn't complete. A stage with no work has no part in it.
+// The fraction done of a job that isn't complete. A closed stage with no work has no part in it.
 pub fn fraction(stages: Map<Text, Progress>) -> F64 {
   claim result == fraction_of(stages)
 
@@ -25,13 +25,16 @@ pub fn fraction(stages: Map<Text, Progress>) -> F64 {
       share_done(stages.entry_list(), 0.0, 0.0),
     )
 
-    if stage.total.is_empty() { continue }
+    if not stage.counts_in_fraction() { continue }
     done += F64(stage.weight) * stage.fraction
     whole += F64(stage.weight)
   }
 
   share = done / whole
-  if not (share >= 0.0) { panic("an unfinished job has a stage with work") }
+  if not (share >= 0.0) {
+    panic("an unfinished job has a stage that's open or has work")
+  }
+
   min(share, nearly_done)
 }
 
@@ -43,7 +46,7 @@ pub spec fn fraction_of(stages: Map<Text, Progress>) -> F64 {
 pub spec fn share_done(stages: [MapEntry<Text, Progress>], done: F64, whole: F64) -> F64 {
   if stages.size == 0 { return done / whole }
   stage = stages[0].value
-  if stage.total.is_empty() { return share_done(stages[1..], done, whole) }
+  if not stage.counts_in_fraction() { return share_done(stages[1..], done, whole) }
   share_done(stages[1..], done + F64(stage.weight) * stage.fraction, whole + F64(stage.weight))
 }
 
@@ -61,7 +64,7 @@ pub fn seconds_left(stages: Map<Text, Progress>, warm_up: Duration) -> Seconds? 
       known_weight += weight
     }
 
-    if stage.is_finished() { continue }
+    if stage.is_caught_up() { continue }
     match stage.time_left(warm_up) {
       some(seconds) => left = left.plus(seconds)
       none => {

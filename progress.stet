@@ -1,6 +1,6 @@
 // How far one stage has come, and how fast.
 import ./meter { Meter, Seconds }
-import ./work { Work }
+import ./work { Openness, Work }
 
 pub type Weight = Int where it >= 1
 
@@ -12,6 +12,7 @@ data Span { start: Elapsed, end: Elapsed }
 pub type Progress {
   pub readonly weight: Weight,
   pub readonly total: Work,
+  pub readonly openness: Openness,
   pub readonly done: Work,
   pub readonly meter: Meter,
   pub readonly fraction: F64,  // It's held level if newer costs would make it smaller.
@@ -26,12 +27,18 @@ pub spec fn Progress.follows(self, earlier: Progress) -> Bool {
     and (@fraction >= earlier.fraction or @fraction.is_nan())
 }
 
-pub fn Progress.new(weight: Weight, total: Work) -> Progress {
-  Progress { weight, total, done: Work {}, meter: Meter(), fraction: 0.0, span: none }
+pub fn Progress.new(weight: Weight, total: Work, openness: Openness) -> Progress {
+  Progress { weight, total, openness, done: Work {}, meter: Meter(), fraction: 0.0, span: none }
 }
 
+pub fn Progress.is_open(self) -> Bool { @openness is not :closed }
+
 // Items alone decide this, since a file may turn out to be smaller than it was declared to be.
-pub fn Progress.is_finished(self) -> Bool { @done.items == @total.items }
+pub fn Progress.is_caught_up(self) -> Bool { @done.items == @total.items }
+
+pub fn Progress.is_finished(self) -> Bool { @is_caught_up() and not @is_open() }
+
+pub fn Progress.counts_in_fraction(self) -> Bool { not @total.is_empty() or @is_open() }
 
 pub fn Progress.left(self) -> Work {
   Work { items: @total.items - @done.items, units: @total.units - @done.units }
@@ -50,20 +57,31 @@ pub fn Progress.advance(edit self, work: Work, charged: Elapsed?, timed_before: 
     @span = Span { start: @span?.start else timed_before, end: timed_before + elapsed }
   }
 
-  @fraction = max(@fraction, @least_fraction())
+  @raise_fraction()
 }
 
 pub fn Progress.revise(edit self, total: Work) {
   require @done.fits_in(total)
 
   @total = total
-  @fraction = @least_fraction()
+  if @is_open() { @raise_fraction() } else { @fraction = @least_fraction() }
+}
+
+pub fn Progress.set_openness(edit self, openness: Openness) {
+  if openness == @openness { return }
+  @openness = openness
+  if not @is_open() { @fraction = @least_fraction() }
+}
+
+fn Progress.raise_fraction(edit self) {
+  if not @is_open() { @fraction = max(@fraction, @least_fraction()) }
 }
 
 // This is the low end of what's likely, so that the fraction seldom has to wait for the work to
 // catch up with it.
 fn Progress.least_fraction(self) -> F64 {
-  if @is_finished() { return 1.0 }
+  if @done.is_empty() { return 0.0 }  // A stage with no work starts from here if it's opened.
+  if @is_caught_up() { return 1.0 }
   if @meter.least_part(@done, @total) is some(part) { return part }
 
   // Whatever the costs are, the truth lies between these two.
@@ -86,6 +104,6 @@ pub fn Progress.overhead_left(self, warm_up: Duration) -> Seconds? {
 
 // How long the stage takes from start to end, or none if it can't tell yet.
 pub fn Progress.whole_time(self, warm_up: Duration) -> Seconds? {
-  if @is_finished() { return @meter.average_time(@done) }
+  if @is_caught_up() { return @meter.average_time(@done) }
   (try @time_left(warm_up)).plus(try @meter.average_time(@done))
 }

@@ -14,12 +14,13 @@ import ./work
 pub type Weight = progress.Weight
 pub type Count = work.Count
 pub type Work = work.Work
+pub type Openness = work.Openness
 pub type TimeLeft = forecast.TimeLeft
 pub type Costs = meter.Costs
 pub type Seconds = meter.Seconds
 
 // A weight is the stage's expected share of the job's time, relative to the other stages' weights.
-pub data Stage { name: Text, total: Work, weight: Weight = 1 }
+pub data Stage { name: Text, total: Work, weight: Weight = 1, openness: Openness = :closed }
 
 pub type Period = Duration where it > 0s
 
@@ -60,7 +61,7 @@ Refusal is Shown {
 // long enough for tens of thousands, or for a tick of a coarse clock.
 const backlog_span = 50ms
 
-// A Job never reads the clock. Each call takes the time, which is usually `Clock.monotonic()`.
+// A Job never reads the clock. A call that needs the time takes it, usually `Clock.monotonic()`.
 pub type Job {
   options: Options,
   stages: Map<Text, Progress>,
@@ -101,7 +102,7 @@ pub fn Job.new(stages: [Stage], now: MonotonicTime, options: Options = Options {
 
     if by_name.has(stage.name) { fail :duplicate_stage(stage.name) }
     check_total(stage.name, stage.total)
-    by_name[stage.name] = Progress(stage.weight, stage.total)
+    by_name[stage.name] = Progress(stage.weight, stage.total, stage.openness)
   }
 
   Job { options, stages: by_name, stopwatch: Stopwatch(now) }
@@ -164,7 +165,7 @@ pub fn Job.report(edit self, stage: Str, finished: Work, now: MonotonicTime) fai
   @stopwatch.mark_advance(now)
 }
 
-// Replaces a stage's total, which includes the work that's already done.
+// Replaces a stage's total, which includes the work that's already done. An open total stays open.
 pub fn Job.revise(edit self, stage: Str, total: Work, now: MonotonicTime) fails Refusal {
   claim succeeds
     == ((old self).done(stage) is some(done)
@@ -199,6 +200,20 @@ pub fn Job.revise(edit self, stage: Str, total: Work, now: MonotonicTime) fails 
   }
 }
 
+// Says that more work may be found for a stage.
+pub fn Job.open_total(edit self, stage: Str) fails Refusal {
+  was_complete = @is_complete()
+  edit found = @stages.get(stage) else fail :unknown_stage(stage)
+  found.set_openness(:open)
+  if was_complete { @backlog_left = backlog_span }
+}
+
+// Says that all of a stage's work has been declared. Closing a closed total does nothing.
+pub fn Job.close_total(edit self, stage: Str) fails Refusal {
+  edit found = @stages.get(stage) else fail :unknown_stage(stage)
+  found.set_openness(:closed)
+}
+
 // Pausing a job that's paused does nothing, and nor does resuming one that isn't.
 pub fn Job.pause(edit self, now: MonotonicTime) {
   claim identical(@stages, old @stages) and @last_advance() == (old self).last_advance()
@@ -222,6 +237,9 @@ pub fn Job.done(self, stage: Str) -> Work? { @stages.get(stage)?.done }
 // The work that has been declared for a stage, or none if there's no such stage.
 pub fn Job.total(self, stage: Str) -> Work? { @stages.get(stage)?.total }
 
+// Whether a stage's total is open, or none if there's no such stage.
+pub fn Job.is_open(self, stage: Str) -> Bool? { (try @stages.get(stage)).is_open() }
+
 // What a stage's items and units have cost, or none if none of its work has been timed.
 pub fn Job.costs(self, stage: Str) -> Costs? {
   claim if result is some(costs) { costs.is_sound() }
@@ -236,7 +254,8 @@ pub fn Job.is_complete(self) -> Bool {
 }
 
 // The fraction done, from 0 to 1. Stages count by their weights, and the work in a stage counts by
-// the time that it takes. It only goes back when a total is revised.
+// the time that it takes. It only goes back when a total is opened or closed, or a closed one is
+// revised.
 pub fn Job.fraction(self) -> F64 {
   claim 0.0 <= result <= 1.0 and result == @fraction_done()
   claim (result == 1.0) == @every_item_is_done()

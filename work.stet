@@ -17,3 +17,6 @@ pub fn Work.fits_in(self, other: Work) -> Bool {
 
   @items <= other.items and @units <= other.units
 }
+
+// More work may still be found for a total that's open.
+pub type Openness = closed | open
