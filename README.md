@@ -20,6 +20,7 @@ fn main() {
       :time_left(left) => "{left.low.round_down(1s)} to {left.high.round_up(1s)} left"
       :warming_up => "warming up"
       :stalled(waited) => "stalled for {waited}"
+      :waiting_for_work => "waiting for work"
       :paused => "paused"
       :complete => "complete"
     }

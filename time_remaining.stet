@@ -36,6 +36,7 @@ pub type Outlook =
   | complete
   | paused
   | stalled(Duration)  // How long the job has run without advancing.
+  | waiting_for_work   // Every declared item is done, but a total is open.
   | warming_up
   | time_left(TimeLeft)
 
@@ -148,15 +149,15 @@ pub fn Job.report(edit self, stage: Str, finished: Work, now: MonotonicTime) fai
   if not finished.fits_in(found.left()) { fail :exceeds_total(stage) }
   if finished.is_empty() { return }
 
-  // A complete job is idle, though its last units may still come in. The first test is only there
-  // to spare most reports a look at every stage.
-  is_idle = found.is_finished() and @is_complete()
-  elapsed = @stopwatch.working_time(now)
-  ends_stall = not is_idle and elapsed > @options.stall_limit
-  drops_time = is_idle or @stopwatch.is_paused or ends_stall
+  // An idle job's last units may still come in. The first test is only there to spare most reports
+  // a look at every stage.
+  is_idle = found.is_caught_up() and @is_idle()
+  elapsed = if is_idle { 0s } else { @stopwatch.working_time(now) }
+  ends_stall = elapsed > @options.stall_limit
+  drops_time = @stopwatch.is_paused or ends_stall
 
   // Some of a backlog was done in the time that was dropped, so it would make the stage look fast.
-  is_timed = not drops_time and elapsed >= @backlog_left
+  is_timed = not is_idle and not drops_time and elapsed >= @backlog_left
   @backlog_left = if drops_time { backlog_span } else { max(@backlog_left - elapsed, 0s) }
   if ends_stall { @timed_before_stall = @timed }
 
@@ -184,19 +185,23 @@ pub fn Job.revise(edit self, stage: Str, total: Work, now: MonotonicTime) fails 
     @stopwatch == old @stopwatch
   }
 
-  was_complete = @is_complete()
+  was_idle = @is_idle()
+  was_complete = was_idle and @is_complete()
   edit found = @stages.get(stage) else fail :unknown_stage(stage)
   check_total(stage, total)
   if not found.done.fits_in(total) { fail :exceeds_total(stage) }
   found.revise(total)
 
-  if was_complete {
+  if was_idle {
     // A job that had nothing to do wasn't being slow.
     @stopwatch.discard_working_time(now)
-    @backlog_left = backlog_span
-  } else if @stopwatch.working_time(now) > @options.stall_limit and @is_complete() {
-    // This ends a stall, which still counts if the job is reopened.
-    @timed_before_stall = @timed
+    if was_complete { @backlog_left = backlog_span }
+  } else if found.is_caught_up() and @is_idle() {
+    // This ends any stall, which still counts when more work comes.
+    elapsed = @stopwatch.working_time(now)
+    ends_stall = elapsed > @options.stall_limit
+    @backlog_left = if ends_stall { backlog_span } else { max(@backlog_left - elapsed, 0s) }
+    if ends_stall { @timed_before_stall = @timed }
   }
 }
 
@@ -253,6 +258,9 @@ pub fn Job.is_complete(self) -> Bool {
   @stages.all((_, stage) => stage.is_finished())
 }
 
+// Whether the job is complete or waiting for work. Its time doesn't count in either case.
+fn Job.is_idle(self) -> Bool { @stages.all((_, stage) => stage.is_caught_up()) }
+
 // The fraction done, from 0 to 1. Stages count by their weights, and the work in a stage counts by
 // the time that it takes. It only goes back when a total is opened or closed, or a closed one is
 // revised.
@@ -278,10 +286,11 @@ pub fn Job.outlook(self, now: MonotonicTime) -> Outlook {
   if @is_complete() { return :complete }
 
   if @stopwatch.is_paused { return :paused }
+  if @is_idle() { return :waiting_for_work }
   waited = @stopwatch.working_time(now)
   if waited > @options.stall_limit { return :stalled(waited) }
 
-  // After a long pause, the job has to show that it can still advance.
+  // After a long pause or wait for work, the job has to show that it can still advance.
   if @stopwatch.silence(now) > @options.stall_limit { return :warming_up }
 
   // After a stall, it has to show that it can keep going.

@@ -74,3 +74,76 @@ test "a refused opening or closing changes nothing" {
   expect job.is_open("cpoy") is none and job.is_open("copy") == true
   expect job.fraction() == before.fraction() and job.outlook(at(10s)) == before.outlook(at(10s))
 }
+
+fn item_costs(job: Job, seconds: F64) -> Bool {
+  cost = job.costs("copy")?.per_item else return false
+  cost.low.is_near(seconds, 1e-9) and cost.high.is_near(seconds, 1e-9)
+}
+
+test "a job that has caught up waits for work, and never stalls" {
+  var job = steady_job(10)
+  now = at(each(10s, 3600s))
+  expect job.outlook(now) == :waiting_for_work and not job.is_complete()
+  job.pause(now)
+  expect job.outlook(now) == :paused
+  job.close_total("copy")
+  expect job.outlook(now) == :complete and job.fraction() == 1.0
+}
+
+test "the clock starts again at the revision that brings more items" {
+  var job = steady_job(10)
+  job.revise("copy", Work { items: 20 }, at(3600s))
+  expect job.outlook(at(3600s)) == :warming_up
+  expect job.outlook(at(3631s)) == :stalled(31s)
+  job.report("copy", item, at(3601s))
+  expect item_costs(job, 1.0)
+}
+
+// Declares one more item and reports it a little later. Returns whether that changed the costs.
+fn times_next_item(edit job: Job, found_at: Duration, length: Duration) -> Bool {
+  before = job.costs("copy")
+  total = job.total("copy") else panic("there's such a stage")
+  job.revise("copy", Work { ..total, items: total.items + 1 }, at(found_at))
+  job.report("copy", item, at(found_at + length))
+  job.costs("copy") != before
+}
+
+test "units that come while the job waits aren't timed, and the next item still is" {
+  var job = open_job(Work { items: 1, units: 10 })
+  job.report("copy", Work { items: 1, units: 9 }, at(1s))
+  before = job.costs("copy")
+  job.report("copy", Work { units: 1 }, at(each(2s, 1h)))
+  expect job.done("copy") == Work { items: 1, units: 10 } and job.costs("copy") == before
+  expect times_next_item(edit job, 1h, 1ms)
+}
+
+type Upset = late_report | late_revision | report_in_pause | reopening
+
+test "the untimed 50 ms outlast a wait for work" {
+  var job = steady_job(11)
+  match each(Upset.all) {
+    :late_report => job.report("copy", item, at(50s))
+    :late_revision => job.revise("copy", Work { items: 10 }, at(50s))
+    :report_in_pause => {
+      job.pause(at(11s))
+      job.report("copy", item, at(11s))
+      job.resume(at(11s))
+    }
+    :reopening => {
+      job.report("copy", item, at(11s))
+      job.close_total("copy")
+      job.open_total("copy")
+    }
+  }
+
+  expect job.outlook(at(1h)) == :waiting_for_work
+  expect not times_next_item(edit job, 1h, 49ms)
+  expect times_next_item(edit job, 2h, 1ms)
+}
+
+test "work on an item that's then withdrawn counts toward the untimed 50 ms" {
+  var job = steady_job(12)
+  job.report("copy", item, at(50s))  // This ends a stall.
+  job.revise("copy", Work { items: 11 }, at(51s))
+  expect times_next_item(edit job, 52s, 1ms)
+}
