@@ -18,6 +18,7 @@ fn main() {
 
     status = match job.outlook(Clock.monotonic()) {
       :time_left(left) => "{left.low.round_down(1s)} to {left.high.round_up(1s)} left"
+      :at_least(low) => "at least {low.round_down(1s)} left"
       :warming_up => "warming up"
       :stalled(waited) => "stalled for {waited}"
       :waiting_for_work => "waiting for work"

@@ -69,7 +69,7 @@ pub fn seconds_left(stages: Map<Text, Progress>, warm_up: Duration) -> Seconds? 
       some(seconds) => left = left.plus(seconds)
       none => {
         needs_weights = true
-        unknown_weight += weight * (1.0 - stage.fraction)
+        unknown_weight += weight * stage.part_left()
         if stage.overhead_left(warm_up) is some(seconds) { overhead = overhead.plus(seconds) }
       }
     }

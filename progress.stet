@@ -89,6 +89,12 @@ fn Progress.least_fraction(self) -> F64 {
   if @total.units == 0 { items } else { min(items, F64(@done.units) / F64(@total.units)) }
 }
 
+// The part of the stage's weight that's still to do. An open stage's fraction isn't kept up to
+// date, so this uses the one that closing would give.
+pub fn Progress.part_left(self) -> F64 {
+  1.0 - if @is_open() { @least_fraction() } else { @fraction }
+}
+
 // How long the rest of the stage should take, or none if it can't tell yet.
 pub fn Progress.time_left(self, warm_up: Duration) -> Seconds? {
   span = try @span

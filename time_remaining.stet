@@ -38,6 +38,7 @@ pub type Outlook =
   | stalled(Duration)  // How long the job has run without advancing.
   | waiting_for_work   // Every declared item is done, but a total is open.
   | warming_up
+  | at_least(Duration)  // An open total leaves the time without a high end.
   | time_left(TimeLeft)
 
 // Why a call was refused. Each case holds the name of the stage.
@@ -296,7 +297,8 @@ pub fn Job.outlook(self, now: MonotonicTime) -> Outlook {
   // After a stall, it has to show that it can keep going.
   if @timed - @timed_before_stall < @options.warm_up { return :warming_up }
   seconds = forecast.seconds_left(@stages, @options.warm_up) else return :warming_up
-  :time_left(forecast.time_left(seconds, waited))
+  left = forecast.time_left(seconds, waited)
+  if @stages.any((_, stage) => stage.is_open()) { :at_least(left.low) } else { :time_left(left) }
 }
 
 // The claims above are written in terms of these definitions, which are never compiled.

@@ -31,6 +31,7 @@ fn describe(outlook: Outlook) -> Text {
   match outlook {
     :warming_up => "warming up"
     :time_left(left) => "{left.low.round_down(1s)} to {left.high.round_up(1s)} left"
+    :at_least(low) => "at least {low.round_down(1s)} left"
     :waiting_for_work => "waiting for work"
     :paused => "paused"
     :stalled(waited) => "stalled for {waited.round_down(1s)}"

@@ -80,6 +80,12 @@ fn item_costs(job: Job, seconds: F64) -> Bool {
   cost.low.is_near(seconds, 1e-9) and cost.high.is_near(seconds, 1e-9)
 }
 
+fn rounds_to(time: Duration, rounded: Duration) -> Bool { -5ms <= time - rounded < 5ms }
+
+fn offers_at_least(job: Job, now: Duration, low: Duration) -> Bool {
+  job.outlook(at(now)) is :at_least(time) and rounds_to(time, low)
+}
+
 test "a job that has caught up waits for work, and never stalls" {
   var job = steady_job(10)
   now = at(each(10s, 3600s))
@@ -96,7 +102,7 @@ test "the clock starts again at the revision that brings more items" {
   expect job.outlook(at(3600s)) == :warming_up
   expect job.outlook(at(3631s)) == :stalled(31s)
   job.report("copy", item, at(3601s))
-  expect item_costs(job, 1.0)
+  expect item_costs(job, 1.0) and offers_at_least(job, 3601s, 7.56s)
 }
 
 // Declares one more item and reports it a little later. Returns whether that changed the costs.
@@ -146,4 +152,79 @@ test "work on an item that's then withdrawn counts toward the untimed 50 ms" {
   job.report("copy", item, at(50s))  // This ends a stall.
   job.revise("copy", Work { items: 11 }, at(51s))
   expect times_next_item(edit job, 52s, 1ms)
+}
+
+fn offers_range(job: Job, now: Duration, low: Duration, high: Duration) -> Bool {
+  :time_left(left) = job.outlook(at(now)) else return false
+  rounds_to(left.low, low) and rounds_to(left.high, high)
+}
+
+test "an open total gets the low end of the range that closing it would give" {
+  var job = open_job(Work { items: 20 })
+  job.report("copy", item, at(1s))
+  expect job.outlook(at(1s)) == :warming_up
+  for second in 2..=10 { job.report("copy", item, at(second * 1s)) }
+  expect offers_at_least(job, 10s, 8.33s)
+  job.close_total("copy")
+  expect offers_range(job, 10s, 8.33s, 12s)
+}
+
+test "the least time counts down to zero, and a pause withholds it" {
+  var job = steady_job(20)
+  expect offers_at_least(job, 15s, 3.33s) and job.outlook(at(40s)) == :at_least(0s)
+  job.pause(at(15s))
+  expect job.outlook(at(15s)) == :paused
+}
+
+test "a stall withholds the least time until the job has warmed up again" {
+  var job = steady_job(20)
+  expect job.outlook(at(41s)) == :stalled(31s)
+  for time in [50s, 51s] {
+    job.report("copy", item, at(time))
+    expect job.outlook(at(time)) == :warming_up
+  }
+
+  job.report("copy", item, at(52s))
+  expect offers_at_least(job, 52s, 5.92s)
+}
+
+test "the warm-up after a stall is still owed after a wait for work" {
+  var job = steady_job(11)
+  if each(false, true) {
+    job.report("copy", item, at(50s))
+  } else {
+    job.revise("copy", Work { items: 10 }, at(50s))
+  }
+
+  job.revise("copy", Work { items: 20 }, at(60s))
+  job.report("copy", item, at(61s))
+  expect job.outlook(at(61s)) == :warming_up
+  job.report("copy", item, at(62s))
+  expect job.outlook(at(62s)) is :at_least(_)
+}
+
+// Has scanned some of its 10 items, at one a second, and has found nothing to copy yet.
+fn scanning_job(scanned: Int) -> Job {
+  stages = [
+    Stage { name: "scan", total: Work { items: 10 } },
+    Stage { name: "copy", total: Work {}, weight: 19, openness: :open },
+  ]
+
+  var job = Job(stages, at(0s))
+  for second in 1..=scanned { job.report("scan", item, at(second * 1s)) }
+  job
+}
+
+test "an open stage with no work yet has its part in the fraction, and adds no time" {
+  halfway = scanning_job(5)
+  expect halfway.fraction() == 0.025 and offers_at_least(halfway, 5s, 3.85s)
+  scanned = scanning_job(10)
+  expect scanned.fraction() == 0.05 and scanned.outlook(at(10s)) == :waiting_for_work
+}
+
+test "an open stage that rests on its weight is only given time for the declared work that's left" {
+  var job = scanning_job(10)
+  job.revise("copy", Work { items: 100 }, at(10s))
+  job.report("copy", Work { items: 80 }, at(11s))
+  expect job.fraction() == 0.05 and offers_at_least(job, 11s, 19s)
 }
