@@ -64,7 +64,7 @@ pub fn seconds_left(stages: Map<Text, Progress>, warm_up: Duration) -> Seconds? 
       known_weight += weight
     }
 
-    if stage.is_caught_up() { continue }
+    if not stage.expects_more() { continue }
     match stage.time_left(warm_up) {
       some(seconds) => left = left.plus(seconds)
       none => {

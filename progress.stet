@@ -33,6 +33,26 @@ pub fn Progress.new(weight: Weight, total: Work, openness: Openness) -> Progress
 
 pub fn Progress.is_open(self) -> Bool { @openness is not :closed }
 
+pub fn Progress.guess(self) -> Work? {
+  if @openness is :open(guess) { guess } else { none }
+}
+
+fn Progress.standing_guess(self) -> Work? {
+  guess = try @guess()
+  if guess.items > @total.items { guess } else { none }
+}
+
+// Whether there's no telling how much more work will be found.
+pub fn Progress.is_unbounded(self) -> Bool { @is_open() and @standing_guess() is none }
+
+// The total that the estimates go by.
+fn Progress.expected(self) -> Work {
+  guess = @standing_guess() else return @total
+  Work { items: guess.items, units: max(guess.units, @total.units) }
+}
+
+pub fn Progress.expects_more(self) -> Bool { @done.items < @expected().items }
+
 // Items alone decide this, since a file may turn out to be smaller than it was declared to be.
 pub fn Progress.is_caught_up(self) -> Bool { @done.items == @total.items }
 
@@ -42,6 +62,11 @@ pub fn Progress.counts_in_fraction(self) -> Bool { not @total.is_empty() or @is_
 
 pub fn Progress.left(self) -> Work {
   Work { items: @total.items - @done.items, units: @total.units - @done.units }
+}
+
+fn Progress.expected_left(self) -> Work {
+  expected = @expected()
+  Work { items: expected.items - @done.items, units: expected.units - @done.units }
 }
 
 // charged is the time that the work is taken to have needed, or none if it isn't timed.
@@ -70,46 +95,47 @@ pub fn Progress.revise(edit self, total: Work) {
 pub fn Progress.set_openness(edit self, openness: Openness) {
   if openness == @openness { return }
   @openness = openness
-  if not @is_open() { @fraction = @least_fraction() }
+  if not @is_unbounded() { @fraction = @least_fraction() }
 }
 
 fn Progress.raise_fraction(edit self) {
-  if not @is_open() { @fraction = max(@fraction, @least_fraction()) }
+  if not @is_unbounded() { @fraction = max(@fraction, @least_fraction()) }
 }
 
 // This is the low end of what's likely, so that the fraction seldom has to wait for the work to
 // catch up with it.
 fn Progress.least_fraction(self) -> F64 {
   if @done.is_empty() { return 0.0 }  // A stage with no work starts from here if it's opened.
-  if @is_caught_up() { return 1.0 }
-  if @meter.least_part(@done, @total) is some(part) { return part }
+  if not @expects_more() { return 1.0 }
+  whole = @expected()
+  if @meter.least_part(@done, whole) is some(part) { return part }
 
   // Whatever the costs are, the truth lies between these two.
-  items = F64(@done.items) / F64(@total.items)
-  if @total.units == 0 { items } else { min(items, F64(@done.units) / F64(@total.units)) }
+  items = F64(@done.items) / F64(whole.items)
+  if whole.units == 0 { items } else { min(items, F64(@done.units) / F64(whole.units)) }
 }
 
-// The part of the stage's weight that's still to do. An open stage's fraction isn't kept up to
+// The part of the stage's weight that's still to do. An unbounded stage's fraction isn't kept up to
 // date, so this uses the one that closing would give.
 pub fn Progress.part_left(self) -> F64 {
-  1.0 - if @is_open() { @least_fraction() } else { @fraction }
+  1.0 - if @is_unbounded() { @least_fraction() } else { @fraction }
 }
 
 // How long the rest of the stage should take, or none if it can't tell yet.
 pub fn Progress.time_left(self, warm_up: Duration) -> Seconds? {
   span = try @span
   if span.end - span.start < warm_up { return none }
-  @meter.predict(@left())
+  @meter.predict(@expected_left())
 }
 
 // How long the items that are left should take without their units, or none if it can't tell yet.
 pub fn Progress.overhead_left(self, warm_up: Duration) -> Seconds? {
   if @meter.timed < warm_up { return none }
-  @meter.predict(Work { items: @left().items })
+  @meter.predict(Work { items: @expected_left().items })
 }
 
 // How long the stage takes from start to end, or none if it can't tell yet.
 pub fn Progress.whole_time(self, warm_up: Duration) -> Seconds? {
-  if @is_caught_up() { return @meter.average_time(@done) }
+  if not @expects_more() { return @meter.average_time(@done) }
   (try @time_left(warm_up)).plus(try @meter.average_time(@done))
 }

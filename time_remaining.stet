@@ -38,7 +38,7 @@ pub type Outlook =
   | stalled(Duration)  // How long the job has run without advancing.
   | waiting_for_work   // Every declared item is done, but a total is open.
   | warming_up
-  | at_least(Duration)  // An open total leaves the time without a high end.
+  | at_least(Duration)  // There's no high end, since an open total has no standing guess.
   | time_left(TimeLeft)
 
 // Why a call was refused. Each case holds the name of the stage.
@@ -104,6 +104,7 @@ pub fn Job.new(stages: [Stage], now: MonotonicTime, options: Options = Options {
 
     if by_name.has(stage.name) { fail :duplicate_stage(stage.name) }
     check_total(stage.name, stage.total)
+    if stage.openness is :open(some(guess)) { check_total(stage.name, guess) }
     by_name[stage.name] = Progress(stage.weight, stage.total, stage.openness)
   }
 
@@ -206,11 +207,13 @@ pub fn Job.revise(edit self, stage: Str, total: Work, now: MonotonicTime) fails 
   }
 }
 
-// Says that more work may be found for a stage.
-pub fn Job.open_total(edit self, stage: Str) fails Refusal {
+// Says that more work may be found for a stage. The guess at its final total replaces any earlier
+// one, and none drops it. A guess stands while it has more items than are declared.
+pub fn Job.open_total(edit self, stage: Str, guess: Work?) fails Refusal {
   was_complete = @is_complete()
   edit found = @stages.get(stage) else fail :unknown_stage(stage)
-  found.set_openness(:open)
+  if guess is some(total) { check_total(stage, total) }
+  found.set_openness(:open(guess))
   if was_complete { @backlog_left = backlog_span }
 }
 
@@ -246,6 +249,10 @@ pub fn Job.total(self, stage: Str) -> Work? { @stages.get(stage)?.total }
 // Whether a stage's total is open, or none if there's no such stage.
 pub fn Job.is_open(self, stage: Str) -> Bool? { (try @stages.get(stage)).is_open() }
 
+// The guess at a stage's final total, standing or not, or none if there's no guess or no such
+// stage.
+pub fn Job.guess(self, stage: Str) -> Work? { (try @stages.get(stage)).guess() }
+
 // What a stage's items and units have cost, or none if none of its work has been timed.
 pub fn Job.costs(self, stage: Str) -> Costs? {
   claim if result is some(costs) { costs.is_sound() }
@@ -263,8 +270,8 @@ pub fn Job.is_complete(self) -> Bool {
 fn Job.is_idle(self) -> Bool { @stages.all((_, stage) => stage.is_caught_up()) }
 
 // The fraction done, from 0 to 1. Stages count by their weights, and the work in a stage counts by
-// the time that it takes. It only goes back when a total is opened or closed, or a closed one is
-// revised.
+// the time that it takes. It only goes back when a total is opened or closed, a closed one is
+// revised, or an open one is given a new guess that stands.
 pub fn Job.fraction(self) -> F64 {
   claim 0.0 <= result <= 1.0 and result == @fraction_done()
   claim (result == 1.0) == @every_item_is_done()
@@ -287,18 +294,24 @@ pub fn Job.outlook(self, now: MonotonicTime) -> Outlook {
   if @is_complete() { return :complete }
 
   if @stopwatch.is_paused { return :paused }
-  if @is_idle() { return :waiting_for_work }
-  waited = @stopwatch.working_time(now)
+  is_waiting = @is_idle()
+  waited = if is_waiting { 0s } else { @stopwatch.working_time(now) }
   if waited > @options.stall_limit { return :stalled(waited) }
 
+  seconds = @seconds_left(now) else return if is_waiting { :waiting_for_work } else { :warming_up }
+  left = forecast.time_left(seconds, waited)
+  if not @stages.any((_, stage) => stage.is_unbounded()) { return :time_left(left) }
+  if is_waiting { :waiting_for_work } else { :at_least(left.low) }
+}
+
+// The time left as of the last report, or none if the job has yet to warm up.
+fn Job.seconds_left(self, now: MonotonicTime) -> Seconds? {
   // After a long pause or wait for work, the job has to show that it can still advance.
-  if @stopwatch.silence(now) > @options.stall_limit { return :warming_up }
+  if @stopwatch.silence(now) > @options.stall_limit { return none }
 
   // After a stall, it has to show that it can keep going.
-  if @timed - @timed_before_stall < @options.warm_up { return :warming_up }
-  seconds = forecast.seconds_left(@stages, @options.warm_up) else return :warming_up
-  left = forecast.time_left(seconds, waited)
-  if @stages.any((_, stage) => stage.is_open()) { :at_least(left.low) } else { :time_left(left) }
+  if @timed - @timed_before_stall < @options.warm_up { return none }
+  forecast.seconds_left(@stages, @options.warm_up)
 }
 
 // The claims above are written in terms of these definitions, which are never compiled.

@@ -673,6 +673,8 @@ test "the fraction is held level when newer costs would lower it, until a revisi
   before = job.fraction()
   job.report("copy", Work { items: 1, units: 10 }, at(25s))
   expect before > 0.49 and job.fraction() == before
+  job.close_total("copy")  // It's closed already, so this does nothing.
+  expect job.fraction() == before
   job.revise("copy", Work { items: 10, units: 1000 }, at(25s))
   expect job.fraction() < 0.1
 }

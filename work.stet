@@ -18,5 +18,5 @@ pub fn Work.fits_in(self, other: Work) -> Bool {
   @items <= other.items and @units <= other.units
 }
 
-// More work may still be found for a total that's open.
-pub type Openness = closed | open
+// More work may still be found for a total that's open. It may carry a guess at its final size.
+pub type Openness = closed | open(Work?)

@@ -5,13 +5,13 @@ const item = Work { items: 1 }
 
 fn at(offset: Duration) -> MonotonicTime { MonotonicTime.distant_past() + offset }
 
-fn open_job(total: Work) -> Job {
-  Job([Stage { name: "copy", total, openness: :open }], at(0s))
+fn open_job(total: Work, guess: Work? = none) -> Job {
+  Job([Stage { name: "copy", total, openness: :open(guess) }], at(0s))
 }
 
 // Has done 10 items, at one a second.
-fn steady_job(items: Int) -> Job {
-  var job = open_job(Work { items })
+fn steady_job(items: Int, guess: Work? = none) -> Job {
+  var job = open_job(Work { items }, guess)
   for second in 1..=10 { job.report("copy", item, at(second * 1s)) }
   job
 }
@@ -20,7 +20,7 @@ test "a job is only complete once its last open total is closed" {
   var job = Job(["scan", "copy"].map(name => Stage { name, total: item }), at(0s))
   for stage in ["scan", "copy"] {
     expect job.is_open(stage) == false
-    job.open_total(stage)
+    job.open_total(stage, none)
     job.report(stage, item, at(1s))
   }
 
@@ -38,7 +38,7 @@ test "an open stage's fraction stays where it was until it's closed" {
   job.close_total("copy")
   expect job.fraction() == 0.5
 
-  job.open_total("copy")
+  job.open_total("copy", none)
   job.revise("copy", Work { items: 44 }, at(10s))
   job.report("copy", item, at(11s))
   expect job.is_open("copy") == true and job.fraction() == 0.5
@@ -49,7 +49,7 @@ test "an open stage's fraction stays where it was until it's closed" {
 test "opening a total takes a complete job just under 100%" {
   var job = steady_job(10)
   job.close_total("copy")
-  job.open_total("copy")
+  job.open_total("copy", none)
   expect not job.is_complete() and job.fraction() == 0.999999
 }
 
@@ -59,7 +59,7 @@ test "a stage with no work joins the fraction at 0 whenever it's opened" {
   job.report("scan", item, at(1s))
   if each(false, true) { job.revise("copy", Work {}, at(1s)) }
   for _ in 0..2 {
-    job.open_total("copy")
+    job.open_total("copy", none)
     expect job.fraction() == 0.25
     job.close_total("copy")
     expect job.fraction() == 1.0
@@ -67,10 +67,13 @@ test "a stage with no work joins the fraction at 0 whenever it's opened" {
 }
 
 test "a refused opening or closing changes nothing" {
-  var job = steady_job(20)
+  guess: Work? = each(none, Work { items: 100 })
+  var job = steady_job(20, guess)
   before = job
-  expect job.open_total("cpoy") fails :unknown_stage("cpoy")
+  expect job.open_total("copy", Work { units: 5 }) fails :units_without_items("copy")
+  expect job.open_total("cpoy", none) fails :unknown_stage("cpoy")
   expect job.close_total("cpoy") fails :unknown_stage("cpoy")
+  expect job.guess("cpoy") is none and job.guess("copy") == guess
   expect job.is_open("cpoy") is none and job.is_open("copy") == true
   expect job.fraction() == before.fraction() and job.outlook(at(10s)) == before.outlook(at(10s))
 }
@@ -138,7 +141,7 @@ test "the untimed 50 ms outlast a wait for work" {
     :reopening => {
       job.report("copy", item, at(11s))
       job.close_total("copy")
-      job.open_total("copy")
+      job.open_total("copy", none)
     }
   }
 
@@ -207,7 +210,7 @@ test "the warm-up after a stall is still owed after a wait for work" {
 fn scanning_job(scanned: Int) -> Job {
   stages = [
     Stage { name: "scan", total: Work { items: 10 } },
-    Stage { name: "copy", total: Work {}, weight: 19, openness: :open },
+    Stage { name: "copy", total: Work {}, weight: 19, openness: :open(none) },
   ]
 
   var job = Job(stages, at(0s))
@@ -227,4 +230,80 @@ test "an open stage that rests on its weight is only given time for the declared
   job.revise("copy", Work { items: 100 }, at(10s))
   job.report("copy", Work { items: 80 }, at(11s))
   expect job.fraction() == 0.05 and offers_at_least(job, 11s, 19s)
+}
+
+test "a guess takes the total's place until as many items are declared" {
+  var job = steady_job(20, Work { items: 100 })
+  expect job.fraction() == 0.1 and offers_range(job, 10s, 75s, 108s)
+  expect job.report("copy", Work { items: 11 }, at(10s)) fails :exceeds_total("copy")
+  job.revise("copy", Work { items: 99 }, at(10s))
+  expect job.fraction() == 0.1 and offers_range(job, 10s, 75s, 108s)
+  job.revise("copy", Work { items: 100 }, at(10s))
+  expect offers_at_least(job, 10s, 75s)
+  job.revise("copy", Work { items: 200 }, at(10s))
+  expect job.fraction() == 0.1 and offers_at_least(job, 10s, 158.33s)
+  expect job.guess("copy") == Work { items: 100 }
+  job.close_total("copy")
+  expect job.fraction() == 0.05 and job.guess("copy") is none
+}
+
+test "a job can't start with a guess of units but no items" {
+  expect open_job(item, Work { units: 5 }) fails :units_without_items("copy")
+}
+
+test "a new guess only moves the fraction back if it stands" {
+  var job = steady_job(50, Work { items: 100 })
+  job.open_total("copy", Work { items: 200 })
+  expect job.fraction() == 0.05
+
+  guess: Work? = each(none, Work { items: 50 }, Work {})
+  job.open_total("copy", guess)
+  expect job.guess("copy") == guess and job.is_open("copy") == true
+  expect job.fraction() == 0.05 and offers_at_least(job, 10s, 33.33s)
+}
+
+test "a guess stands again if the total is revised below it" {
+  var job = steady_job(200, Work { items: 100 })
+  expect job.fraction() == 0.0
+  job.revise("copy", Work { items: 20 }, at(10s))
+  expect job.fraction() == 0.1 and offers_range(job, 10s, 75s, 108s)
+}
+
+test "declared units that outgrow a guess add time, but don't move the fraction back" {
+  guess = Work { items: 100, units: 1000 }
+  var job = open_job(Work { items: 20, units: 200 }, guess)
+  for second in 1..=10 {
+    job.report("copy", Work { items: 1, units: 10 }, at(second * 1s))
+  }
+
+  before = job.fraction()
+  expect before.is_near(0.1, 1e-9) and offers_range(job, 10s, 75s, 108s)
+
+  job.revise("copy", Work { items: 21, units: 10_000 }, at(10s))
+  job.open_total("copy", guess)  // This guess isn't new.
+  expect job.fraction() == before and offers_range(job, 10s, 75s, 1188s)
+
+  job.open_total("copy", Work { ..guess, items: 101 })
+  expect job.fraction().is_near(0.01, 1e-9)
+}
+
+test "a job that finds and copies one tiny file at a time learns its costs" {
+  var job = open_job(Work {}, Work { items: 1000 })
+  for items in 1..=300 {
+    job.revise("copy", Work { items }, at(items * 15ms - 10ms))
+    job.report("copy", item, at(items * 15ms))
+  }
+
+  expect item_costs(job, 0.01) and job.fraction().is_near(0.3, 1e-9)
+  expect job.outlook(at(4.5s)) is :time_left(left) and left.low <= 7s <= left.high
+  expect job.outlook(at(34.5s)) == job.outlook(at(4.5s))
+  expect job.outlook(at(35s)) == :waiting_for_work
+}
+
+test "a waiting job is offered a range once every open total has a standing guess" {
+  var job = scanning_job(10)
+  job.open_total("copy", Work { items: 500 })
+  expect job.fraction() == 0.05 and offers_range(job, 10s, 95s, 380s)
+  job.open_total("scan", none)
+  expect job.outlook(at(10s)) == :waiting_for_work
 }
