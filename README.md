@@ -33,25 +33,69 @@ fn main() {
 
 demo/main.stet follows a longer job through two stages, a pause, a stall and a revision. `stet build demo/main.stet -o tmp/demo` builds it.
 
+## When the totals aren't known yet
+Open a stage's total while more work may be found, and close it once all is declared. This backup copies while it's still finding files, and takes last night's total as its guess.
+
+```stet
+import local/time_remaining { Job, Stage, Work }
+import tasks
+
+fn main() {
+  last_night = Work { items: 60, units: 3_000_000 }
+  var found = Work {}
+  stage = Stage { name: "copy", total: found, openness: :open(last_night) }
+  var job = Job([stage], Clock.monotonic())
+
+  for i in 0..80 {
+    _ = tasks.sleep(5ms)  // Find a file here.
+    size = 1000 + i % 5 * 30_000
+    found = Work { items: found.items + 1, units: found.units + size }
+    job.revise("copy", found, Clock.monotonic())
+
+    status = match job.outlook(Clock.monotonic()) {
+      :time_left(left) => "{left.low.round_down(1s)} to {left.high.round_up(1s)} left"
+      :at_least(low) => "at least {low} left"
+      else => "no estimate"
+    }
+
+    Console.print("{(job.fraction() * 100.0).floor()}% {status}")
+    _ = tasks.sleep(50ms + size * 1us)  // Copy it here.
+    job.report("copy", Work { items: 1, units: size }, Clock.monotonic())
+  }
+
+  job.close_total("copy")  // Only now is the job complete.
+}
+```
+
+- A guess **stands** while it has more items than are declared. The fraction and the time left then use it in place of the total, with the declared units if those are more. `:open(none)` starts without one.
+- While an open total has no standing guess, its stage's fraction stays where it was, and you get `:at_least(low)` in place of a range. That's the low end that closing such totals would give.
+- Revising an open total never moves the fraction back. Opening or closing one may, and so may a new guess that stands.
+- A job is **waiting** when every declared item is done but a total is open. It's never stalled, and its outlook is `:waiting_for_work` unless it's paused or a range can be offered.
+- **Declare work before you begin it.** A waiting job's clock starts at the revision that brings more items, so work that was begun earlier looks quicker than it was. Report an item's units with it or before it, since units that come during a wait aren't timed.
+- **A range is only as good as your guess.** It isn't widened for the chance that the guess is wrong.
+- **A range leaves out time spent waiting,** and so does "at least". A job that often waits for work will finish later.
+
 ## Calls
 | Call | What it does |
 |-|-|
-| `Job(stages, now, options)` | Starts a job. A `Stage` has a name, a total and a weight, which is your guess at its share of the time (1 by default). `Options` has `stall_limit` (30s) and `warm_up` (2s). |
+| `Job(stages, now, options)` | Starts a job. A `Stage` has a name, a total, an `openness` (`:closed` by default) and a weight, which is your guess at its share of the time (1 by default). `Options` has `stall_limit` (30s) and `warm_up` (2s). |
 | `report(stage, work, now)` | Adds the work finished **since the last report**. A large item's units may be reported in pieces, before the item itself. |
 | `revise(stage, total, now)` | Replaces a stage's total, which includes what's done. |
+| `open_total(stage, guess)` | Says that more work may be found. The guess replaces any earlier one, and `none` drops it. |
+| `close_total(stage)` | Says that all the work is declared, and drops the guess. |
 | `pause(now)`, `resume(now)` | Stop and restart the job's clock. |
-| `outlook(now)` | Returns `:complete`, `:paused`, `:stalled(waited)`, `:warming_up` or `:time_left(left)`, with `left.low` and `left.high`. |
+| `outlook(now)` | Returns `:complete`, `:paused`, `:stalled(waited)`, `:waiting_for_work`, `:warming_up`, `:at_least(low)` or `:time_left(left)`, with `left.low` and `left.high`. |
 | `fraction()` | Returns the fraction done, from 0 to 1. |
 | `costs(stage)` | Returns likely ranges for the seconds per item and per unit. |
-| `done(stage)`, `total(stage)`, `is_complete()` | Read the counts back. |
+| `done(stage)`, `total(stage)`, `is_open(stage)`, `guess(stage)`, `is_complete()` | Read back what was declared and reported. |
 
-The first three fail with a `Refusal` for an unknown or duplicate stage, units with no items, or more work done than the total. So if a file has grown, or you find more files, revise the total before you report them.
+The first five fail with a `Refusal` for an unknown or duplicate stage, units with no items, or more work done than the total. So if a file has grown, or you find more files, revise the total before you report them.
 
 A Job is a plain value that never reads the clock. Its memory doesn't grow with the number of reports, and a report takes under a microsecond.
 
 ## Getting good estimates
 - Report at least once in each stall limit, since a report that ends a stall is counted but never timed. A job whose every report comes later than that gets no estimate, and needs a higher `stall_limit`. If only some items outlast the limit, their time is left out and the range runs low.
-- After a stall, the job warms up again until `warm_up` of work has been timed, in any stages. It keeps the costs that it had learned. A pause isn't a stall, and nor is time spent complete.
+- After a stall, the job warms up again until `warm_up` of work has been timed, in any stages. It keeps the costs that it had learned. A pause isn't a stall, and nor is time spent complete or waiting for work.
 - Announce each pause with `pause` and `resume`, since a silence within the stall limit is timed as work.
 - A pause never makes a job stalled, but after one that leaves its last report older than the stall limit, it warms up until it advances.
 - A time is offered during the first item, though it may miss an overhead that's paid at an item's end.
