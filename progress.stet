@@ -23,7 +23,7 @@ pub type Progress {
 // Whether a stage is at least as far along as it was. A NaN passes, but is never shown.
 pub spec fn Progress.follows(self, earlier: Progress) -> Bool {
   @weight == earlier.weight
-    and @total == earlier.total
+    and @counts_in_fraction() == earlier.counts_in_fraction()
     and (@fraction >= earlier.fraction or @fraction.is_nan())
 }
 

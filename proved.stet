@@ -79,20 +79,28 @@ pub fn outage_changes_no_cost(
   proof_only(after.has_same_costs(before))
 }
 
-pub type Call = report(Text, Work) | revise(Text, Work) | pause | resume
+pub type Call =
+  | report(Text, Work)
+  | revise(Text, Work)
+  | open(Text, Work?)
+  | close(Text)
+  | pause
+  | resume
 
 fn make(edit job: Job, call: Call, now: MonotonicTime) {
   match call {
     :report(stage, finished) => job.report(stage, finished, now) catch _ {}
     :revise(stage, total) => job.revise(stage, total, now) catch _ {}
+    :open(stage, guess) => job.open_total(stage, guess) catch _ {}
+    :close(stage) => job.close_total(stage) catch _ {}
     :pause => job.pause(now)
     :resume => job.resume(now)
   }
 }
 
-// Only a revision can make the fraction done go back.
+// Only revising, opening or closing a total can make the fraction done go back.
 pub fn fraction_never_goes_back(job: Job, call: Call, now: MonotonicTime) -> Bool {
-  require call is not :revise(_, _)
+  require call is :report(_, _) | :pause | :resume
 
   claim result
 
@@ -122,6 +130,6 @@ pub fn stall_restarts_warm_up(
     make(edit later, call, time)
   }
 
-  is_offered = later.outlook(now) is :time_left(_)
+  is_offered = later.outlook(now) is :time_left(_) | :at_least(_)
   proof_only(not is_offered or later.micros_timed() - job.micros_timed() >= job.warm_up().micros())
 }

@@ -82,12 +82,15 @@ pub fn Job.new(stages: [Stage], now: MonotonicTime, options: Options = Options {
     fails Refusal {
   claim succeeds == every i, stage in stages {
     (stage.total.items > 0 or stage.total.units == 0)
+      and not (stage.openness is :open(some(guess)) and guess.items == 0 and guess.units > 0)
       and every earlier in stages[..i] { earlier.name != stage.name }
   }
 
   claim if succeeds {
     result.stages.size == stages.size and every stage in stages {
-      result.total(stage.name) == stage.total and result.done(stage.name) == Work {}
+      result.total(stage.name) == stage.total
+        and result.done(stage.name) == Work {}
+        and result.openness(stage.name) == stage.openness
     }
   }
 
@@ -129,6 +132,7 @@ pub fn Job.report(edit self, stage: Str, finished: Work, now: MonotonicTime) fai
   }
 
   claim every name: Text { @total(name) == (old self).total(name) }
+  claim every name: Text { @openness(name) == (old self).openness(name) }
   claim every name: Text { name == stage or @done(name) == (old self).done(name) }
   claim if succeeds and not finished.is_empty() {
     @last_advance() == max(now, old @stopwatch.latest) and @is_waiting_from(@last_advance(), 0s)
@@ -178,6 +182,7 @@ pub fn Job.revise(edit self, stage: Str, total: Work, now: MonotonicTime) fails 
   claim if succeeds { @total(stage) == total } else { identical(self, old self) }
   claim every name: Text { name == stage or @total(name) == (old self).total(name) }
   claim every name: Text { @done(name) == (old self).done(name) }
+  claim every name: Text { @openness(name) == (old self).openness(name) }
   claim @has_same_costs(old self)
   claim @last_advance() == (old self).last_advance()
   claim @stopwatch.is_paused == old @stopwatch.is_paused
@@ -210,6 +215,16 @@ pub fn Job.revise(edit self, stage: Str, total: Work, now: MonotonicTime) fails 
 // Says that more work may be found for a stage. The guess at its final total replaces any earlier
 // one, and none drops it. A guess stands while it has more items than are declared.
 pub fn Job.open_total(edit self, stage: Str, guess: Work?) fails Refusal {
+  claim fails
+    == ((old self).total(stage) is none
+      or (guess is some(size) and size.items == 0 and size.units > 0))
+  claim if succeeds { @openness(stage) == Openness.open(guess) } else { identical(self, old self) }
+  claim every name: Text {
+    name == stage or @openness(name) == (old self).openness(name)
+  }
+
+  claim @has_same_counts(old self) and @has_same_costs(old self) and @stopwatch == old @stopwatch
+
   was_complete = @is_complete()
   edit found = @stages.get(stage) else fail :unknown_stage(stage)
   if guess is some(total) { check_total(stage, total) }
@@ -219,6 +234,14 @@ pub fn Job.open_total(edit self, stage: Str, guess: Work?) fails Refusal {
 
 // Says that all of a stage's work has been declared. Closing a closed total does nothing.
 pub fn Job.close_total(edit self, stage: Str) fails Refusal {
+  claim fails == ((old self).total(stage) is none)
+  claim if succeeds { @openness(stage) == Openness.closed } else { identical(self, old self) }
+  claim every name: Text {
+    name == stage or @openness(name) == (old self).openness(name)
+  }
+
+  claim @has_same_counts(old self) and @has_same_costs(old self) and @stopwatch == old @stopwatch
+
   edit found = @stages.get(stage) else fail :unknown_stage(stage)
   found.set_openness(:closed)
 }
@@ -261,7 +284,7 @@ pub fn Job.costs(self, stage: Str) -> Costs? {
 }
 
 pub fn Job.is_complete(self) -> Bool {
-  claim result == @every_item_is_done()
+  claim result == @is_over()
 
   @stages.all((_, stage) => stage.is_finished())
 }
@@ -274,22 +297,24 @@ fn Job.is_idle(self) -> Bool { @stages.all((_, stage) => stage.is_caught_up()) }
 // revised, or an open one is given a new guess that stands.
 pub fn Job.fraction(self) -> F64 {
   claim 0.0 <= result <= 1.0 and result == @fraction_done()
-  claim (result == 1.0) == @every_item_is_done()
+  claim (result == 1.0) == @is_over()
 
   if @is_complete() { 1.0 } else { forecast.fraction(@stages) }
 }
 
 pub fn Job.outlook(self, now: MonotonicTime) -> Outlook {
-  claim (result is :complete) == @every_item_is_done()
-  claim (result is :paused) == (@stopwatch.is_paused and not @every_item_is_done())
+  claim (result is :complete) == @is_over()
+  claim (result is :paused) == (@stopwatch.is_paused and not @is_over())
   claim (result is :stalled(_))
     == (@waited(now) > @options.stall_limit
       and not @stopwatch.is_paused
       and not @every_item_is_done())
   claim if result is :stalled(waited) { waited == @waited(now) and waited > @options.stall_limit }
-  claim if result is :time_left(_) { @micros_timed() >= @options.warm_up.micros() }
+  claim if result.offers_time() { @micros_timed() >= @options.warm_up.micros() }
   claim if result is :time_left(left) { 0s <= left.low <= left.high }
-  claim if now - @last_advance() > @options.stall_limit { result is not :time_left(_) }
+  claim if now - @last_advance() > @options.stall_limit { not result.offers_time() }
+  claim if result is :time_left(_) { @every_open_total_has_standing_guess() }
+  claim if result is :at_least(low) { low >= 0s }
 
   if @is_complete() { return :complete }
 
@@ -320,9 +345,23 @@ pub spec fn Job.every_item_is_done(self) -> Bool {
   every _, stage in @stages { stage.done.items == stage.total.items }
 }
 
+pub spec fn Job.is_over(self) -> Bool {
+  @every_item_is_done() and every _, stage in @stages { stage.openness is :closed }
+}
+
+pub spec fn Job.every_open_total_has_standing_guess(self) -> Bool {
+  every _, stage in @stages {
+    if stage.openness is :open(guess) { guess is some(size) and size.items > stage.total.items }
+  }
+}
+
+pub spec fn Job.openness(self, stage: Str) -> Openness? { @stages.get(stage)?.openness }
+
+pub spec fn Outlook.offers_time(self) -> Bool { self is :time_left(_) | :at_least(_) }
+
 // What `fraction` returns, or NaN where it would panic.
 pub spec fn Job.fraction_done(self) -> F64 {
-  if @every_item_is_done() { 1.0 } else { forecast.fraction_of(@stages) }
+  if @is_over() { 1.0 } else { forecast.fraction_of(@stages) }
 }
 
 pub spec fn Job.has_room(self, stage: Str, more: Work) -> Bool {
@@ -373,4 +412,10 @@ pub spec fn Job.has_same_stages(self, other: Job) -> Bool { identical(@stages, o
 
 pub spec fn Job.has_same_costs(self, other: Job) -> Bool {
   every name: Text { identical(@meter(name), other.meter(name)) }
+}
+
+pub spec fn Job.has_same_counts(self, other: Job) -> Bool {
+  every name: Text {
+    @total(name) == other.total(name) and @done(name) == other.done(name)
+  }
 }

@@ -32,7 +32,7 @@ pub proof fn share_grows(
   if before.size == 0 { return }
   earlier = before[0].value
   later = after[0].value
-  if earlier.total.is_empty() {
+  if not earlier.counts_in_fraction() {
     share_grows(before[1..], after[1..], less, more, whole)
   } else {
     weight = F64(earlier.weight)
