@@ -26,6 +26,36 @@ pub fn pause_is_cut_out(
   proof_only(paused.has_same_stages(unbroken))
 }
 
+// Time spent waiting for work never affects the estimated speed: whenever more work is found, a
+// report that takes as long leaves the stages the same.
+pub fn wait_is_cut_out(
+  job: Job,
+  stage: Str,
+  total: Work,
+  reporter: Str,
+  finished: Work,
+  found_at: MonotonicTime,
+  found_late_at: MonotonicTime,
+  reported_at: MonotonicTime,
+) -> ProofOnly<Bool> {
+  proved require job.every_item_is_done() and job.is_running_at(found_at)
+  require found_at <= found_late_at <= reported_at
+
+  claim result
+
+  var prompt = copy job, delayed = copy job
+  prompt.revise(stage, total, found_at) catch _ {}
+  delayed.revise(stage, total, found_late_at) catch _ {}
+  prove delayed.has_same_stages(prompt)
+
+  reported_early_at = reported_at - (found_late_at - found_at)
+  prove prompt.every_item_is_done()
+    or delayed.waited(reported_at) == prompt.waited(reported_early_at)
+  prompt.report(reporter, finished, reported_early_at) catch _ {}
+  delayed.report(reporter, finished, reported_at) catch _ {}
+  proof_only(delayed.has_same_stages(prompt))
+}
+
 // A job that goes quiet after a report is stalled just when its running time, on both sides of a
 // pause, passes the caller's limit.
 pub fn silence_is_a_stall(

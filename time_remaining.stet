@@ -147,6 +147,8 @@ pub fn Job.report(edit self, stage: Str, finished: Work, now: MonotonicTime) fai
     every name: Text { identical(@meter(name), (old self).meter(name)) }
   }
 
+  claim if (old self).every_item_is_done() { @has_same_costs(old self) }
+
   // No stall is ever timed as work, either by the report that ends it or by a later one.
   claim if (old self).waited(now) > @options.stall_limit { @has_same_costs(old self) }
   claim @micros_timed() - (old self).micros_timed() <= (old self).waited(now).micros()
