@@ -108,7 +108,7 @@ A Job is a plain value that never reads the clock. Its memory doesn't grow with 
 ## What's proved
 - The job is complete, and its fraction is 1, exactly when every stage has done all its declared items and no total is open.
 - No high end is offered while any open total has no standing guess.
-- The fraction is always from 0 to 1, and no report, pause or resume makes it go back.
+- The fraction is always from 0 to 1, and no report, pause, resume or revision of an open total makes it go back.
 - A new job has just the stages and totals that it was given. A report adds exactly its work to its own stage, and a revision sets its stage's total and changes no other count. Opening or closing a total changes no count or cost, and no other call opens or closes one, or changes its guess. Each of the five is refused exactly for the reasons above, and then changes nothing.
 - The first report after a pause of any length leaves the costs just as they'd be with that time cut out. That later ones do too is only tested. Pausing, resuming and reporting during a pause change no cost.
 - However long a job waits for work, the revision that brings more and the report after it leave the same costs. That later reports do too is only tested. Units that are reported during a wait change no cost.
@@ -128,7 +128,6 @@ The proofs don't say that a time is ever offered, that the fraction moves before
 - That an estimate is offered as soon as the job has warmed up, and which reports are timed. These are compared with a model on generated calls, under four sets of options.
 - That the weights matter just while some stage can't predict its own time, which is compared with the same model, and that stages that take turns get a true range at any weights.
 - That "at least" is the low end that closing would give, that a standing guess gives the answers of a closed total of its size, and when a job is said to be waiting for work.
-- That no revision of an open total makes the fraction go back.
 - That the range is good. In simulated copies of five mixes of files, with up to heavy jitter, it holds the true time at least nine times in ten. At a steady speed, its high end is typically under 1.3 times its low end.
 - That it's as reliable for a two-stage backup with pauses, outages and revisions, leaving out the warm-up after each outage. It's as narrow too if the stages take turns, and typically within a factor of 3 if one follows the other.
 - That the range stretches when a job speeds up or slows down, and how a stage is estimated from its weight.

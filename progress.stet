@@ -88,6 +88,8 @@ pub fn Progress.advance(edit self, work: Work, charged: Elapsed?, timed_before: 
 pub fn Progress.revise(edit self, total: Work) {
   require @done.fits_in(total)
 
+  claim if @is_open() { @follows(old self) }
+
   @total = total
   if @is_open() { @raise_fraction() } else { @fraction = @least_fraction() }
 }

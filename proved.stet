@@ -128,9 +128,10 @@ fn make(edit job: Job, call: Call, now: MonotonicTime) {
   }
 }
 
-// Only revising, opening or closing a total can make the fraction done go back.
+// Only opening or closing a total, or revising a closed one, can make the fraction done go back.
 pub fn fraction_never_goes_back(job: Job, call: Call, now: MonotonicTime) -> Bool {
-  require call is :report(_, _) | :pause | :resume
+  require call is not :open(_, _) | :close(_)
+  require not (call is :revise(stage, _) and job.is_open(stage) == false)
 
   claim result
 

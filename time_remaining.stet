@@ -194,6 +194,12 @@ pub fn Job.revise(edit self, stage: Str, total: Work, now: MonotonicTime) fails 
     @stopwatch == old @stopwatch
   }
 
+  claim if @openness(stage) is some(:open(_)) {
+    not (@fraction_done() < (old self).fraction_done())
+  } by {
+    forecast.share_grows((old @stages).entry_list(), @stages.entry_list(), 0.0, 0.0, 0.0)
+  }
+
   was_idle = @is_idle()
   was_complete = was_idle and @is_complete()
   edit found = @stages.get(stage) else fail :unknown_stage(stage)
