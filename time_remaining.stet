@@ -278,11 +278,19 @@ pub fn Job.done(self, stage: Str) -> Work? { @stages.get(stage)?.done }
 pub fn Job.total(self, stage: Str) -> Work? { @stages.get(stage)?.total }
 
 // Whether a stage's total is open, or none if there's no such stage.
-pub fn Job.is_open(self, stage: Str) -> Bool? { (try @stages.get(stage)).is_open() }
+pub fn Job.is_open(self, stage: Str) -> Bool? {
+  claim result == @openness(stage).map(openness => openness is :open(_))
+
+  (try @stages.get(stage)).is_open()
+}
 
 // The guess at a stage's final total, standing or not, or none if there's no guess or no such
 // stage.
-pub fn Job.guess(self, stage: Str) -> Work? { (try @stages.get(stage)).guess() }
+pub fn Job.guess(self, stage: Str) -> Work? {
+  claim if @openness(stage) is some(:open(guess)) { result == guess } else { result is none }
+
+  (try @stages.get(stage)).guess()
+}
 
 // What a stage's items and units have cost, or none if none of its work has been timed.
 pub fn Job.costs(self, stage: Str) -> Costs? {
