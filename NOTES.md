@@ -36,5 +36,5 @@ None.
 - Work that's reported within 50 ms of working time after a stall, a reopening or a report in a pause isn't timed either, since it was probably done in the time that was dropped. Waiting for work neither starts those 50 ms nor uses them up.
 - Between reports, the low end of the range counts down to zero, and the high end stays. "At least" counts down too. Nothing counts down while the job waits for work.
 - A waiting job is never offered "at least", even if another of its open totals has a standing guess.
-- A time that's earlier than that of the latest progress, pause or resume counts as that time.
+- A time that's earlier than that of the latest progress, pause or resume, or revision of a complete or waiting job, counts as that time.
 - A time left that's too long for a Duration (36,000 years) is given as the longest one.

@@ -72,7 +72,7 @@ fn main() {
 - Revising an open total never moves the fraction back. Opening or closing one may, and so may a new guess that stands.
 - A job is **waiting** when every declared item is done but a total is open. It's never stalled, and its outlook is `:waiting_for_work` unless it's paused or a range can be offered.
 - **Declare work before you begin it.** A waiting job's clock starts at the revision that brings more items, so work that was begun earlier looks quicker than it was. Report an item's units with it or before it, since units that come during a wait aren't timed.
-- **A range is only as good as your guess.** It isn't widened for the chance that the guess is wrong.
+- **A range is only as good as your guess.** It isn't widened for the chance that the guess is wrong. If the work outgrows the guess, the fraction is held, perhaps near 100%, until you give a larger one or close the total.
 - **A range leaves out time spent waiting,** and so does "at least". A job that often waits for work will finish later.
 
 ## Calls
@@ -111,7 +111,7 @@ A Job is a plain value that never reads the clock. Its memory doesn't grow with 
 - The fraction is always from 0 to 1, and no report, pause, resume or revision of an open total makes it go back.
 - A new job has just the stages and totals that it was given. A report adds exactly its work to its own stage, and a revision sets its stage's total and changes no other count. Opening or closing a total changes no count or cost, and no other call opens or closes one, or changes its guess. Each of the five is refused exactly for the reasons above, and then changes nothing.
 - The first report after a pause of any length leaves the costs just as they'd be with that time cut out. That later ones do too is only tested. Pausing, resuming and reporting during a pause change no cost.
-- However long a job waits for work, the revision that brings more and the report after it leave the same costs. That later reports do too is only tested. Units that are reported during a wait change no cost.
+- However long a job that isn't paused waits for work, a report that comes a given time after the next revision leaves the same costs. That later reports do too is only tested. Units that are reported during a wait change no cost.
 - A job that's not complete, waiting or paused is called stalled exactly when it has run for longer than your `stall_limit` since it began, last advanced or was given work when it had none. Pauses don't count toward that. No other job is called stalled.
 - No time left, even an "at least", is offered when the last report of any work is older than your `stall_limit`, or while the job is paused, or before its stages' timed work adds up to your `warm_up`. Exactly how much time each stage is charged is only tested.
 - No stall is timed as work. A report that ends one changes no cost, whatever came before it, and no report is charged more than the working time since the one before it. No revision changes a cost either.
