@@ -1,7 +1,7 @@
 # Notes
 
 ## Open questions
-None.
+- Should a skip that ends a stall bring the estimate straight back? A job that had warmed up is to be offered its time straight after a skip, but rule 9 forbids that after a stall. Rule 9 is kept, so the job warms up again.
 
 ## Rules that must always hold
 1. I'm told that the job is complete, or shown 100%, only when every item that I declared is done.
@@ -16,6 +16,8 @@ None.
 10. While any total is open, I'm never told that the job is complete, or shown 100%.
 11. While any open total has no standing guess, I'm offered no high end for the time left.
 12. However long the job waits for work, the estimated speed is the same.
+13. A skip never changes what an item or a unit is estimated to cost.
+14. Skipped and reported work together never exceed what I declared.
 
 ## Other rules
 - A stage is finished when its total is closed and its items are done, even if some of its declared units never came. A job with no items and no open total is complete. Revising or opening a total can reopen a complete job.
@@ -27,13 +29,16 @@ None.
 - A stage can predict its own time once its timed reports span `warm_up`, unless it has been charged no time at all, or has units left and none were timed. The span runs from the start of its first timed work to the end of its latest, even if those were charged 0 s. It counts all the job's timed work in between, in any stage, and no time that went untimed.
 - While an unfinished stage can't do that, the job warms up until `warm_up` of work has been timed in stages that are finished or can.
 - A stage that can't is then given as much time for its weight as those take for theirs, from half to double, less its fraction done. For "at least", that's the fraction that closing would give a stage with no standing guess. If its own items have been charged `warm_up`, whatever they span, the low end is at least their time, and the high end adds it. A stage has no part in that, or in warming the others up, if none of its work was timed, or if it has done units and none of them were.
-- An empty report isn't progress, and nor is revising, opening or closing a total.
+- Skipped work is part of the time that a stage takes for its weight, at what it would have cost, so skipping in one stage doesn't make another look quick. If none of a stage's units were timed, those that it skips outside a pause once it expects no more items are left out, so that the job stays warmed up.
+- An empty report or skip isn't progress, and nor is revising, opening or closing a total.
 - Work that's reported during a pause is counted but not timed, and the working time since the report before it is dropped too.
+- Skipped work counts as done, and as progress, but is never timed. The working time since the report or skip before it is dropped, and the next report is timed from the skip. During a pause, a skip is just like a report.
+- A skipped item isn't taken to be the one that's under way, so pieces that were timed before it go with the next item that's reported.
 - Reports that come within a twentieth of the wait for the one before them arrive together, and share its time. So an item may be reported just before its units, or a batch in many calls.
 - An item's first piece may or may not hold its overhead, so it doesn't set the cost of a unit until the item is finished. If it's the only piece that has been timed, a unit may cost anything from nothing to what it did there. The low end of the range supposes that an item under way has paid its overhead.
-- A stall ends with a report, even one in a later pause, or with a revision that leaves the job complete or waiting. The wait for `warm_up` outlasts any pause, wait for work, completion and reopening that follow.
-- The time that a job spends complete or waiting for work is treated as a pause, and the working time since its last report is dropped too.
-- Work that's reported within 50 ms of working time after a stall, a reopening or a report in a pause isn't timed either, since it was probably done in the time that was dropped. Waiting for work neither starts those 50 ms nor uses them up.
+- A stall ends with a report or a skip, even one in a later pause, or with a revision that leaves the job complete or waiting. The wait for `warm_up` outlasts any pause, wait for work, completion and reopening that follow.
+- The time that a job spends complete or waiting for work is treated as a pause, and the working time since its last report or skip is dropped too.
+- Work that's reported within 50 ms of working time after a stall, a reopening or a report in a pause isn't timed either, since it was probably done in the time that was dropped. Waiting for work neither starts those 50 ms nor uses them up. A skip outside a pause ends them, and doesn't start them even if it ends a stall.
 - Between reports, the low end of the range counts down to zero, and the high end stays. "At least" counts down too. Nothing counts down while the job waits for work.
 - A waiting job is never offered "at least", even if another of its open totals has a standing guess.
 - A time that's earlier than that of the latest progress, pause or resume, or revision of a complete or waiting job, counts as that time.
