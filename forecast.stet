@@ -50,7 +50,7 @@ pub spec fn share_done(stages: [MapEntry<Text, Progress>], done: F64, whole: F64
   share_done(stages[1..], done + F64(stage.weight) * stage.fraction, whole + F64(stage.weight))
 }
 
-// The time left as of the last report, or none if too little work has been timed. A stage that
+// The time left as of the last advance, or none if too little work has been timed. A stage that
 // can't predict its own time is given as much for its weight as the others take for theirs.
 pub fn seconds_left(stages: Map<Text, Progress>, warm_up: Duration) -> Seconds? {
   var left = Seconds { low: 0.0, high: 0.0 }, known = left, overhead = left
@@ -83,8 +83,8 @@ pub fn seconds_left(stages: Map<Text, Progress>, warm_up: Duration) -> Seconds? 
   left.plus(Seconds { low: max(guess.low, overhead.low), high: guess.high + overhead.high })
 }
 
-// The time since the last report may have gone into the work that's left, or may have been lost, so
-// it only comes off the low end.
+// The time since the last advance may have gone into the work that's left, or may have been lost,
+// so it only comes off the low end.
 pub fn time_left(seconds: Seconds, waited: Duration) -> TimeLeft {
   high = to_duration(seconds.high)
   TimeLeft { low: (to_duration(seconds.low) - waited).clamp(0s, high), high }

@@ -153,8 +153,7 @@ pub fn Job.report(edit self, stage: Str, finished: Work, now: MonotonicTime) fai
   claim if (old self).waited(now) > @options.stall_limit { @has_same_costs(old self) }
   claim @micros_timed() - (old self).micros_timed() <= (old self).waited(now).micros()
 
-  found = @stages.get(stage) else fail :unknown_stage(stage)
-  if not finished.fits_in(found.left()) { fail :exceeds_total(stage) }
+  found = @stage_with_room(stage, finished)
   if finished.is_empty() { return }
 
   // An idle job's last units may still come in. The first test is only there to spare most reports
@@ -172,6 +171,27 @@ pub fn Job.report(edit self, stage: Str, finished: Work, now: MonotonicTime) fai
   @stages[stage].advance(finished, if is_timed { elapsed } else { none }, @timed)
   if is_timed { @timed += elapsed }
   @stopwatch.mark_advance(now)
+}
+
+// Adds work that a stage didn't need to do. It counts as done, but is never timed, and the next
+// report is timed from now. Units may be skipped without their item.
+pub fn Job.skip(edit self, stage: Str, skipped: Work, now: MonotonicTime) fails Refusal {
+  if @stopwatch.is_paused { return @report(stage, skipped, now) }
+
+  _ = @stage_with_room(stage, skipped)
+  if skipped.is_empty() { return }
+
+  ends_stall = @stopwatch.working_time(now) > @options.stall_limit and not @is_idle()
+  if ends_stall { @timed_before_stall = @timed }
+  @backlog_left = 0s  // The next report is timed, however soon it comes.
+  @stages[stage].advance(skipped, none, @timed)
+  @stopwatch.mark_advance(now)
+}
+
+fn Job.stage_with_room(self, stage: Str, more: Work) -> read Progress fails Refusal {
+  found = @stages.get(stage) else fail :unknown_stage(stage)
+  if not more.fits_in(found.left()) { fail :exceeds_total(stage) }
+  found
 }
 
 // Replaces a stage's total, which includes the work that's already done. An open total stays open.
@@ -271,7 +291,7 @@ pub fn Job.resume(edit self, now: MonotonicTime) {
   @stopwatch.set_paused(false, now)
 }
 
-// The work that has been reported for a stage, or none if there's no such stage.
+// The work that has been reported or skipped for a stage, or none if there's no such stage.
 pub fn Job.done(self, stage: Str) -> Work? { @stages.get(stage)?.done }
 
 // The work that has been declared for a stage, or none if there's no such stage.
@@ -345,7 +365,7 @@ pub fn Job.outlook(self, now: MonotonicTime) -> Outlook {
   if is_waiting { :waiting_for_work } else { :at_least(left.low) }
 }
 
-// The time left as of the last report, or none if the job has yet to warm up.
+// The time left as of the last advance, or none if the job has yet to warm up.
 fn Job.seconds_left(self, now: MonotonicTime) -> Seconds? {
   // After a long pause or wait for work, the job has to show that it can still advance.
   if @stopwatch.silence(now) > @options.stall_limit { return none }
@@ -387,7 +407,7 @@ pub spec fn Job.has_room(self, stage: Str, more: Work) -> Bool {
     and done.units + more.units <= total.units
 }
 
-// When some work was last reported, or else when the job began.
+// When some work was last reported or skipped, or else when the job began.
 pub spec fn Job.last_advance(self) -> MonotonicTime { @stopwatch.last_advance }
 
 // How long the job has run without advancing.

@@ -1,0 +1,148 @@
+// Follows jobs that skip some of their work.
+import time_remaining { Job, Seconds, Stage, Work }
+
+const item = Work { items: 1 }
+
+fn at(offset: Duration) -> MonotonicTime { MonotonicTime.distant_past() + offset }
+
+fn copy_job(items: Int, units: Int = 0) -> Job {
+  Job([Stage { name: "copy", total: Work { items, units } }], at(0s))
+}
+
+// Has done 10 items, at one a second.
+fn steady_job(items: Int) -> Job {
+  var job = copy_job(items)
+  for second in 1..=10 { job.report("copy", item, at(second * 1s)) }
+  job
+}
+
+fn is_exactly(cost: Seconds?, seconds: F64) -> Bool {
+  cost is some(range) and range.low.is_near(seconds, 1e-9) and range.high.is_near(seconds, 1e-9)
+}
+
+fn item_costs(job: Job, seconds: F64) -> Bool { is_exactly(job.costs("copy")?.per_item, seconds) }
+
+fn rounds_to(time: Duration, rounded: Duration) -> Bool { -5ms <= time - rounded < 5ms }
+
+fn offers_range(job: Job, now: Duration, low: Duration, high: Duration) -> Bool {
+  :time_left(left) = job.outlook(at(now)) else return false
+  rounds_to(left.low, low) and rounds_to(left.high, high)
+}
+
+test "work that's skipped at the start is done, but adds nothing to the costs or the warm-up" {
+  var job = copy_job(1000)
+  job.skip("copy", Work { items: 900 }, at(0s))
+  expect job.fraction() == 0.9 and job.outlook(at(0s)) == :warming_up and job.costs("copy") is none
+  for second in 1..=5 { job.report("copy", item, at(second * 1s)) }
+  expect job.done("copy") == Work { items: 905 } and item_costs(job, 1.0)
+  expect offers_range(job, 5s, 73.08s, 123.5s)
+}
+
+test "straight after a skip, a time is offered for the work that remains" {
+  var job = steady_job(100)
+  job.skip("copy", Work { items: 40 }, at(12s))
+  expect job.fraction() == 0.5 and item_costs(job, 1.0) and offers_range(job, 12s, 41.67s, 60s)
+}
+
+test "a long run of skips is no stall, and the stall limit counts from the latest" {
+  var job = steady_job(100)
+  for second in 11..=70 { job.skip("copy", item, at(second * 1s)) }
+  expect offers_range(job, 70s, 25s, 36s) and job.outlook(at(101s)) == :stalled(31s)
+  job.report("copy", item, at(71s))
+  expect item_costs(job, 1.0) and offers_range(job, 71s, 24.35s, 34.54s)
+}
+
+test "a job that skips every other tiny file learns its costs" {
+  var job = copy_job(1000)
+  for round in 1..=300 {
+    job.skip("copy", item, at(round * 15ms - 10ms))
+    job.report("copy", item, at(round * 15ms))
+  }
+
+  expect item_costs(job, 0.01) and job.fraction().is_near(0.6, 1e-9)
+  expect job.outlook(at(4.5s)) is :time_left(left) and left.low <= 4s <= left.high
+}
+
+test "a download picks up where it left off" {
+  var job = copy_job(1, 1000)
+  job.skip("copy", Work { units: 600 }, at(0s))
+  for second in 1..=10 { job.report("copy", Work { units: 10 }, at(second * 1s)) }
+  expect job.done("copy") == Work { units: 700 } and offers_range(job, 10s, 25s, 38.4s)
+  expect job.costs("copy") is some(costs) and is_exactly(costs.per_unit, 0.1)
+}
+
+test "skipping the last items completes a job, or leaves it waiting for work" {
+  var closed = steady_job(20), open = steady_job(20)
+  closed.skip("copy", Work { items: 10 }, at(10s))
+  expect closed.is_complete() and closed.outlook(at(10s)) == :complete and closed.fraction() == 1.0
+
+  open.open_total("copy", none)
+  open.skip("copy", Work { items: 10 }, at(10s))
+  expect open.outlook(at(10s)) == :waiting_for_work
+}
+
+test "a skip during a pause is just like a report" {
+  var job = steady_job(100)
+  job.pause(at(10s))
+  var reported = copy job
+  reported.report("copy", Work { items: 40 }, at(15s))
+  job.skip("copy", Work { items: 40 }, at(15s))
+  expect job.outlook(at(15s)) == :paused and job.fraction() == 0.5 and job == reported
+  job.resume(at(20s))
+  expect offers_range(job, 20s, 41.67s, 60s)
+}
+
+test "a skip that's refused or empty changes nothing" {
+  var job = steady_job(20)
+  expect job.skip("copy", Work { items: 11 }, at(10s)) fails :exceeds_total("copy")
+  expect job.skip("copy", Work { units: 1 }, at(10s)) fails :exceeds_total("copy")
+  expect job.skip("cpoy", item, at(10s)) fails :unknown_stage("cpoy")
+  expect job.fraction() == 0.5 and offers_range(job, 10s, 8.33s, 12s)
+  job.skip("copy", Work {}, at(35s))
+  expect job.outlook(at(41s)) == :stalled(31s)
+}
+
+test "a job warms up again after a skip that ends a stall, and keeps its costs" {
+  var on_time = steady_job(100), late = steady_job(100)
+  on_time.skip("copy", Work { items: 40 }, at(40s))
+  expect offers_range(on_time, 40s, 41.67s, 60s)
+
+  late.skip("copy", Work { items: 40 }, at(41s))
+  for time in [41s, 42s] {
+    expect late.outlook(at(time)) == :warming_up and item_costs(late, 1.0)
+    late.report("copy", item, at(time + 1s))
+  }
+
+  expect late.outlook(at(43s)) is :time_left(left) and left.low <= 48s <= left.high
+}
+
+test "units that are skipped during a long wait for work end no stall" {
+  var job = steady_job(10)
+  job.open_total("copy", Work { items: 60 })
+  job.revise("copy", Work { items: 10, units: 5 }, at(10s))
+  job.skip("copy", Work { units: 5 }, at(1h))
+  expect offers_range(job, 1h, 41.67s, 60s)
+}
+
+type Upset = late_skip | late_report | report_in_pause | reopening
+
+test "the report after a skip is timed from it, even just after an upset" {
+  var job = copy_job(100)
+  match each(Upset.all) {
+    :late_skip => {}
+    :late_report => job.report("copy", item, at(1h))
+    :report_in_pause => {
+      job.pause(at(0s))
+      job.report("copy", item, at(1h))
+      job.resume(at(1h))
+    }
+    :reopening => {
+      job.revise("copy", Work {}, at(0s))
+      job.revise("copy", Work { items: 100 }, at(1h))
+    }
+  }
+
+  job.skip("copy", item, at(1h + 5ms))
+  job.report("copy", item, at(1h + 15ms))
+  expect item_costs(job, 0.01)
+}
