@@ -1,6 +1,6 @@
 // How far one stage has come, and how fast.
 import ./meter { Meter, Seconds }
-import ./work { Openness, Work }
+import ./work { Count, Openness, Work }
 
 pub type Weight = Int where it >= 1
 
@@ -17,7 +17,8 @@ pub type Progress {
   pub readonly meter: Meter,
   pub readonly fraction: F64,  // It's held level if newer costs would make it smaller.
   span: Span?,                 // From the start of its first timed work to the end of its latest.
-} where done.fits_in(total)
+  spare_units: Count = 0,      // The done units that were skipped when it expected no more items.
+} where done.fits_in(total) and spare_units <= done.units
   claim not (@fraction < 0.0)
 
 // Whether a stage is at least as far along as it was. A NaN passes, but is never shown.
@@ -85,6 +86,16 @@ pub fn Progress.advance(edit self, work: Work, charged: Elapsed?, timed_before: 
   @raise_fraction()
 }
 
+pub fn Progress.skip(edit self, work: Work) {
+  require not work.is_empty(), work.fits_in(@left())
+
+  claim @follows(old self)
+
+  is_spare = not @expects_more()
+  @advance(work, none, 0s)
+  if is_spare { @spare_units += work.units }
+}
+
 pub fn Progress.revise(edit self, total: Work) {
   require @done.fits_in(total)
 
@@ -138,6 +149,13 @@ pub fn Progress.overhead_left(self, warm_up: Duration) -> Seconds? {
 
 // How long the stage takes from start to end, or none if it can't tell yet.
 pub fn Progress.whole_time(self, warm_up: Duration) -> Seconds? {
-  if not @expects_more() { return @meter.average_time(@done) }
-  (try @time_left(warm_up)).plus(try @meter.average_time(@done))
+  if not @expects_more() { return @time_for_done() }
+  (try @time_left(warm_up)).plus(try @time_for_done())
+}
+
+// Skipped work counts at what it would have cost, since the other stages may not skip any. Spare
+// units of unknown cost are left out, or skipping them would lose a time that was known.
+fn Progress.time_for_done(self) -> Seconds? {
+  without_spare = Work { ..@done, units: @done.units - @spare_units }
+  @meter.average_time(@done) else @meter.average_time(without_spare)
 }

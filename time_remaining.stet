@@ -184,7 +184,7 @@ pub fn Job.skip(edit self, stage: Str, skipped: Work, now: MonotonicTime) fails 
   ends_stall = @stopwatch.working_time(now) > @options.stall_limit and not @is_idle()
   if ends_stall { @timed_before_stall = @timed }
   @backlog_left = 0s  // The next report is timed, however soon it comes.
-  @stages[stage].advance(skipped, none, @timed)
+  @stages[stage].skip(skipped)
   @stopwatch.mark_advance(now)
 }
 

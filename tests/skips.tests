@@ -146,3 +146,33 @@ test "the report after a skip is timed from it, even just after an upset" {
   job.report("copy", item, at(1h + 15ms))
   expect item_costs(job, 0.01)
 }
+
+// Has copied 10 empty files, at one a second, and has yet to verify anything.
+fn backup_job(to_copy: Work) -> Job {
+  stages = [Stage { name: "copy", total: to_copy }, Stage { name: "verify", total: item }]
+  var job = Job(stages, at(0s))
+  for second in 1..=10 { job.report("copy", item, at(second * 1s)) }
+  job
+}
+
+test "skipping in one stage doesn't make another look quick" {
+  var job = backup_job(Work { items: 100 })
+  job.skip("copy", Work { items: 90 }, at(10s))
+  expect offers_range(job, 10s, 50s, 200s)
+}
+
+test "a stage that never timed a unit still lends its time once its spare units are skipped" {
+  var job = backup_job(Work { items: 10, units: 1000 })
+  expect offers_range(job, 10s, 5s, 20s)
+  for time in [11s, 12s] {
+    job.skip("copy", Work { units: 500 }, at(time))
+    expect offers_range(job, time, 5s, 20s)
+  }
+}
+
+test "a stage that skipped the only file with any units has no time to lend" {
+  var job = backup_job(Work { items: 11, units: 1000 })
+  expect job.outlook(at(10s)) == :warming_up
+  job.skip("copy", Work { items: 1, units: 1000 }, at(10s))
+  expect job.outlook(at(10s)) == :warming_up
+}
