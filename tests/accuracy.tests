@@ -128,6 +128,31 @@ test "exact costs are never ruled out, in any order of files" (
   }
 }
 
+// A skip may take any time within the stall limit.
+test "exact costs are never ruled out, whichever files are skipped" (
+  item_ms: Cost,
+  unit_us: Cost,
+  files: List<(u8, Cost?)>,
+) {
+  var now = MonotonicTime.distant_past()
+  total = total_of(files.map(file => Int(file.0)))
+  var job = Job([Stage { name: "copy", total }], now)
+  var truth = total.items * item_ms * 1ms + total.units * unit_us * 1us
+  for (size, skip_ms) in files {
+    length = item_ms * 1ms + Int(size) * unit_us * 1us
+    truth -= length
+    if skip_ms is some(ms) {
+      now += ms * 1ms
+      job.skip("copy", Work { items: 1, units: size }, now)
+    } else {
+      now += length
+      job.report("copy", Work { items: 1, units: size }, now)
+    }
+
+    if job.outlook(now) is :time_left(left) { expect left.low <= truth <= left.high }
+  }
+}
+
 type FewUnits = Int where 0 <= it <= 2
 
 test "no weight makes a stage's items look quicker than they've been" (
@@ -221,6 +246,29 @@ test "exact costs are never ruled out, at any point inside an item" (
       now += piece_ms * 1ms
       job.report("copy", Work { items: if piece == size { 1 } else { 0 }, units: 1 }, now)
       if job.outlook(now) is :time_left(left) { expect left.low <= end - now <= left.high }
+    }
+  }
+}
+
+// Each download skips the pieces that it already had. It then pays its overhead.
+test "exact costs are never ruled out, wherever downloads pick up" (
+  item_ms: Cost,
+  piece_ms: Cost,
+  downloads: List<(Pieces, Pieces)>,
+) {
+  var now = MonotonicTime.distant_past()
+  total = total_of(downloads.map(((had, needed)) => had + needed))
+  var truth = total.items * item_ms * 1ms + total.units * piece_ms * 1ms
+  var job = Job([Stage { name: "copy", total }], now)
+  for (had, needed) in downloads {
+    job.skip("copy", Work { units: had }, now)
+    now += item_ms * 1ms
+    truth -= (item_ms + had * piece_ms) * 1ms
+    for piece in 1..=needed {
+      now += piece_ms * 1ms
+      truth -= piece_ms * 1ms
+      job.report("copy", Work { items: if piece == needed { 1 } else { 0 }, units: 1 }, now)
+      if job.outlook(now) is :time_left(left) { expect left.low <= truth <= left.high }
     }
   }
 }

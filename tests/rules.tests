@@ -32,6 +32,7 @@ table Amount | count: Int {
 // The amounts in a revision or a guess are what's left to do.
 type Call =
   | report(Name, Amount, Amount)
+  | skip(Name, Amount, Amount)
   | revise(Name, Amount, Amount)
   | open(Name, (Amount, Amount)?)
   | close(Name)
@@ -60,6 +61,11 @@ fn make(edit job: Job, call: Call, now: MonotonicTime) -> Bool {
         return false
       }
     }
+    :skip(name, items, units) => {
+      job.skip(name.name, Work { items: items.count, units: units.count }, now) catch _ {
+        return false
+      }
+    }
     :revise(name, items, units) => {
       done = job.done(name.name) else panic("every Name is a stage")
       job.revise(name.name, revised(done, items, units), now) catch _ { return false }
@@ -85,6 +91,7 @@ data ModelStage {
   timed: Duration = 0s,
   timed_reports: Int = 0,
   has_timed_units: Bool = false,
+  needs_unit_cost: Bool = false,  // Whether it has done any units, other than by skipping spares.
   since_first: Duration? = none,  // The timed work of all stages since this one's first began.
   span: Duration = 0s,            // What that was at this stage's latest timed report.
 }
@@ -105,7 +112,7 @@ data Model {
   is_paused: Bool = false,
   since_advance: Duration = 0s,
   unexcused: Duration = 0s,      // The part of since_advance when it had work, and wasn't paused.
-  since_drop: Duration = 8760h,  // The working time since some was last dropped.
+  since_drop: Duration = 8760h,  // The working time since a drop that no skip has followed.
   timed_since_stall: Duration = 8760h,
 }
 
@@ -124,7 +131,7 @@ fn Model.is_warm(self) -> Bool {
 
   var timed = 0s
   for stage in @stages {
-    knows_units_done = stage.has_timed_units or stage.done.units == 0
+    knows_units_done = stage.has_timed_units or not stage.needs_unit_cost
     if stage.needs_no_guess(warm_up) and knows_units_done { timed += stage.timed }
   }
 
@@ -161,6 +168,7 @@ fn Model.make(edit self, call: Call) -> Bool {
       if done == stage.done { return true }
 
       stage.done = done
+      if units != :zero { stage.needs_unit_cost = true }
       ends_stall = @unexcused > @setting.stall_limit
       if @is_paused or ends_stall { @since_drop = 0s }
       if has_work and @since_drop >= 50ms {
@@ -171,6 +179,19 @@ fn Model.make(edit self, call: Call) -> Bool {
         @extend_spans(name)
       }
 
+      @since_advance = 0s
+      @unexcused = 0s
+    }
+    :skip(name, items, units) if @is_paused => return @make(:report(name, items, units))
+    :skip(name, items, units) => {
+      edit stage = @stages[Int(name)]
+      done = revised(stage.done, items, units)
+      if done.items > stage.total.items or done.units > stage.total.units { return false }
+      if done == stage.done { return true }
+
+      if units != :zero and stage.done.items < stage.goal().items { stage.needs_unit_cost = true }
+      stage.done = done
+      @since_drop = 8760h
       @since_advance = 0s
       @unexcused = 0s
     }
@@ -207,7 +228,7 @@ fn Model.may_go_back(self, call: Call) -> Bool {
   match call {
     :revise(name, _, _) => not @stages[Int(name)].is_open
     :open(_, _) | :close(_) => true
-    :report(_, _, _) | :pause | :resume => false
+    :report(_, _, _) | :skip(_, _, _) | :pause | :resume => false
   }
 }
 
@@ -223,6 +244,7 @@ test "the rules hold after any calls" (
 // Generated calls seldom catch up in both stages. These do it often, in runs long enough to warm
 // up.
 test "the rules hold in a job that keeps running out of work" (setting: Setting, seed: Int) {
+  may_skip = each(false, true)
   var rng = random.new(seed), steps = List<(Wait, Call)>()
   for _ in 0..500 {
     name = Name.all[rng.below(2)]
@@ -235,6 +257,7 @@ test "the rules hold in a job that keeps running out of work" (setting: Setting,
       5 => :open(name, (Amount.all[rng.below(4)], units))
       6 => :close(name)
       7..=11 => :revise(name, items, units)
+      12..=14 if may_skip => :skip(name, items, units)
       else => :report(name, items, units)
     }
 
@@ -265,6 +288,10 @@ fn expect_rules(setting: Setting, is_large: Bool, steps: [(Wait, Call)]) {
     expect 0.0 <= job.fraction() <= 1.0 and (job.fraction() == 1.0) == model.is_complete()
     expect model.may_go_back(call) or job.fraction() >= before.fraction()
     expect_outlook(job, model, now)
+    if call is :skip(_, _, _) and before.outlook(now) is :time_left(_) | :at_least(_) {
+      expect job.outlook(now) is :time_left(_) | :at_least(_) or not model.has_work()
+    }
+
     for name in Name.all {
       stage = model.stages[Int(name)]
       expect job.done(name.name) == stage.done and job.total(name.name) == stage.total
@@ -398,13 +425,14 @@ test "a standing guess gives the answers that a closed total of its size would" 
 test "no size or time gives a NaN or a panic" (
   options: Options,
   weight: Weight,
-  steps: List<(Duration, Name, Work, Work, Openness)>,
+  steps: List<(Duration, Name, Work, Work, Openness, Bool)>,
 ) {
   may_open = each(false, true)
+  may_skip = each(false, true)
   var now = MonotonicTime.distant_past()
   var job =
     Job(Name.all.map(name => Stage { name: name.name, total: Work {}, weight }), now, options)
-  for (wait, name, finished, left, openness) in steps {
+  for (wait, name, finished, left, openness, is_skipped) in steps {
     now += wait  // This may be negative.
     done = job.done(name.name) else panic("every Name is a stage")
     total = Work {
@@ -418,7 +446,12 @@ test "no size or time gives a NaN or a panic" (
     }
 
     job.revise(name.name, total, now) catch _ {}
-    job.report(name.name, finished, now) catch _ {}
+    if may_skip and is_skipped {
+      job.skip(name.name, finished, now) catch _ {}
+    } else {
+      job.report(name.name, finished, now) catch _ {}
+    }
+
     expect 0.0 <= job.fraction() <= 1.0
     if job.outlook(now) is :time_left(time) { expect 0s <= time.low <= time.high }
     if job.outlook(now) is :at_least(low) { expect low >= 0s }
