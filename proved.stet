@@ -109,8 +109,54 @@ pub fn outage_changes_no_cost(
   proof_only(after.has_same_costs(before))
 }
 
+// A report is charged just the time since the skip before it, however short, unless that's a stall
+// or the skip left nothing to do.
+pub fn report_is_timed_from_skip(
+  job: Job,
+  stage: Str,
+  skipped: Work,
+  reporter: Str,
+  finished: Work,
+  skipped_at: MonotonicTime,
+  reported_at: MonotonicTime,
+) -> ProofOnly<Bool> {
+  proved require job.is_running_at(skipped_at)
+  proved require reported_at - skipped_at <= job.stall_limit()
+  require skipped_at <= reported_at, not skipped.is_empty(), not finished.is_empty()
+
+  claim result
+
+  var before = copy job
+  before.skip(stage, skipped, skipped_at) catch _ { return proof_only(true) }
+
+  var after = copy before
+  after.report(reporter, finished, reported_at) catch _ { return proof_only(true) }
+  proof_only(
+    before.every_item_is_done()
+      or after.micros_timed() - job.micros_timed() == (reported_at - skipped_at).micros(),
+  )
+}
+
+// During a pause, a skip leaves the job just as a report would.
+pub fn skip_in_pause_is_a_report(
+  job: Job,
+  stage: Str,
+  work: Work,
+  now: MonotonicTime,
+) -> ProofOnly<Bool> {
+  proved require job.is_paused()
+
+  claim result
+
+  var skipped = copy job, reported = copy job
+  skipped.skip(stage, work, now) catch _ {}
+  reported.report(stage, work, now) catch _ {}
+  proof_only(identical(skipped, reported))
+}
+
 pub type Call =
   | report(Text, Work)
+  | skip(Text, Work)
   | revise(Text, Work)
   | open(Text, Work?)
   | close(Text)
@@ -120,6 +166,7 @@ pub type Call =
 fn make(edit job: Job, call: Call, now: MonotonicTime) {
   match call {
     :report(stage, finished) => job.report(stage, finished, now) catch _ {}
+    :skip(stage, skipped) => job.skip(stage, skipped, now) catch _ {}
     :revise(stage, total) => job.revise(stage, total, now) catch _ {}
     :open(stage, guess) => job.open_total(stage, guess) catch _ {}
     :close(stage) => job.close_total(stage) catch _ {}

@@ -176,6 +176,31 @@ pub fn Job.report(edit self, stage: Str, finished: Work, now: MonotonicTime) fai
 // Adds work that a stage didn't need to do. It counts as done, but is never timed, and the next
 // report is timed from now. Units may be skipped without their item.
 pub fn Job.skip(edit self, stage: Str, skipped: Work, now: MonotonicTime) fails Refusal {
+  claim succeeds == (old self).has_room(stage, skipped)
+  claim if fails or skipped.is_empty() { identical(self, old self) }
+  claim if succeeds {
+    @done(stage) is some(after)
+      and (old self).done(stage) is some(before)
+      and after.items == before.items + skipped.items
+      and after.units == before.units + skipped.units
+  }
+
+  claim every name: Text { @total(name) == (old self).total(name) }
+  claim every name: Text { @openness(name) == (old self).openness(name) }
+  claim every name: Text { name == stage or @done(name) == (old self).done(name) }
+  claim if succeeds and not skipped.is_empty() {
+    @last_advance() == max(now, old @stopwatch.latest) and @is_waiting_from(@last_advance(), 0s)
+  }
+
+  claim @stopwatch.is_paused == old @stopwatch.is_paused
+  claim not (@fraction_done() < (old self).fraction_done()) by {
+    forecast.share_grows((old @stages).entry_list(), @stages.entry_list(), 0.0, 0.0, 0.0)
+  }
+
+  // Nothing is learned or forgotten, and only a stall restarts the warm-up.
+  claim @has_same_costs(old self) and @micros_timed() == (old self).micros_timed()
+  claim (old self).has_stalled_by(now) or @micros_before_stall() == (old self).micros_before_stall()
+
   if @stopwatch.is_paused { return @report(stage, skipped, now) }
 
   _ = @stage_with_room(stage, skipped)
@@ -292,7 +317,11 @@ pub fn Job.resume(edit self, now: MonotonicTime) {
 }
 
 // The work that has been reported or skipped for a stage, or none if there's no such stage.
-pub fn Job.done(self, stage: Str) -> Work? { @stages.get(stage)?.done }
+pub fn Job.done(self, stage: Str) -> Work? {
+  claim if result is some(done) { @total(stage) is some(total) and done.fits_in(total) }
+
+  @stages.get(stage)?.done
+}
 
 // The work that has been declared for a stage, or none if there's no such stage.
 pub fn Job.total(self, stage: Str) -> Work? { @stages.get(stage)?.total }
@@ -437,6 +466,8 @@ pub spec fn Job.micros_timed(self) -> Int {
 pub spec fn Job.micros_before_stall(self) -> Int { @timed_before_stall.micros() }
 
 spec fn Job.meter(self, stage: Str) -> meter.Meter? { @stages.get(stage)?.meter }
+
+pub spec fn Job.is_paused(self) -> Bool { @stopwatch.is_paused }
 
 // Whether the job is running, and has been given no time that's later than now.
 pub spec fn Job.is_running_at(self, now: MonotonicTime) -> Bool {
