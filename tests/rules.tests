@@ -356,6 +356,21 @@ test "the weights matter just while some stage can't predict its own time" (
   }
 }
 
+// One stage has had a few reports, and the other rests on its weight.
+test "no skip takes away a time that was on offer" {
+  var job = new_job(3, 7, :usual), now = MonotonicTime.distant_past()
+  if each(false, true) { job.open_total("copying", each(none, Work { items: 9 })) }
+  units = each(0, 1)
+  for _ in 0..each(2, 3) {
+    now += 1s
+    job.report("copying", Work { items: 1, units }, now)
+  }
+
+  was_offered = job.outlook(now) is :time_left(_) | :at_least(_)
+  _ = make(edit job, :skip(each(Name.all), each(Amount.all), each(Amount.all)), now)
+  expect not was_offered or job.outlook(now) is :time_left(_) | :at_least(_)
+}
+
 test "pauses between any calls change no cost" (
   setting: Setting,
   steps: List<(Wait, Wait, Wait, Name, Amount, Amount)>,
