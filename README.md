@@ -75,11 +75,48 @@ fn main() {
 - **A range is only as good as your guess.** It isn't widened for the chance that the guess is wrong. If the work outgrows the guess, the fraction is held, perhaps near 100%, until you give a larger one or close the total.
 - **A range leaves out time spent waiting,** and so does "at least". A job that often waits for work will finish later.
 
+## When some work needn't be done
+Call `skip` for work such as an unchanged file, or the part of a download that you already had. Reporting it would make the job look fast, and there's no need to fake a pause around it. This sync finds two files in three unchanged.
+
+```stet
+import local/time_remaining { Job, Stage, Work }
+import tasks
+
+fn main() {
+  sizes = List.filled_by(120, i => 1000 + i % 5 * 30_000)
+  total = Work { items: sizes.size, units: sizes.sum() }
+  var job = Job([Stage { name: "sync", total }], Clock.monotonic())
+
+  for i, size in sizes {
+    file = Work { items: 1, units: size }
+    is_unchanged = i % 3 != 0  // Compare the two copies here.
+    if is_unchanged {
+      job.skip("sync", file, Clock.monotonic())
+    } else {
+      _ = tasks.sleep(50ms + size * 1us)  // Copy it here.
+      job.report("sync", file, Clock.monotonic())
+    }
+
+    if job.outlook(Clock.monotonic()) is :time_left(left) {
+      Console.print("{left.low.round_down(1s)} to {left.high.round_up(1s)} left")
+    }
+  }
+}
+```
+
+- Skipped work counts as done, and as progress, so a long run of skips is no stall. It's never timed, so it changes no cost and adds nothing to the warm-up.
+- A job that has warmed up is offered its time straight after a skip, unless the skip ends a stall. Then it warms up again, as after any stall.
+- **The time left supposes that nothing more will be skipped.** A job that goes on skipping, as this one does, may finish well before its range.
+- **Work that was under way during a skip looks quicker than it was.** The working time since the report or skip before it is dropped, and the next report is timed from the skip, in any stage. So report what you've done before you skip.
+- Units may be skipped without their item. If you did any of an item's work, skip only its other units, and report the item, so that its overhead is learned.
+- During a pause, a skip is just like a report.
+
 ## Calls
 | Call | What it does |
 |-|-|
 | `Job(stages, now, options)` | Starts a job. A `Stage` has a name, a total, an `openness` (`:closed` by default) and a weight, which is your guess at its share of the time (1 by default). `Options` has `stall_limit` (30s) and `warm_up` (2s). |
 | `report(stage, work, now)` | Adds the work finished **since the last report**. A large item's units may be reported in pieces, before the item itself. |
+| `skip(stage, work, now)` | Adds work that needn't be done, without timing it. Units may be skipped without their item. |
 | `revise(stage, total, now)` | Replaces a stage's total, which includes what's done. |
 | `open_total(stage, guess)` | Says that more work may be found. The guess replaces any earlier one, and `none` drops it. |
 | `close_total(stage)` | Says that all the work is declared, and drops the guess. |
@@ -87,34 +124,37 @@ fn main() {
 | `outlook(now)` | Returns `:complete`, `:paused`, `:stalled(waited)`, `:waiting_for_work`, `:warming_up`, `:at_least(low)` or `:time_left(left)`, with `left.low` and `left.high`. |
 | `fraction()` | Returns the fraction done, from 0 to 1. |
 | `costs(stage)` | Returns likely ranges for the seconds per item and per unit. |
-| `done(stage)`, `total(stage)`, `is_open(stage)`, `guess(stage)`, `is_complete()` | Read back what was declared and reported. |
+| `done(stage)`, `total(stage)`, `is_open(stage)`, `guess(stage)`, `is_complete()` | Read back what was declared, and what was reported or skipped. |
 
-The first five fail with a `Refusal` for an unknown or duplicate stage, units with no items, or more work done than the total. So if a file has grown, or you find more files, revise the total before you report them.
+The first six fail with a `Refusal` for an unknown or duplicate stage, units with no items, or more work done than the total. So if a file has grown, or you find more files, revise the total before you report or skip them.
 
 A Job is a plain value that never reads the clock. Its memory doesn't grow with the number of reports, and a report takes under a microsecond.
 
 ## Getting good estimates
-- Report at least once in each stall limit, since a report that ends a stall is counted but never timed. A job whose every report comes later than that gets no estimate, and needs a higher `stall_limit`. If only some items outlast the limit, their time is left out and the range runs low.
+- Report or skip at least once in each stall limit, since a report that ends a stall is counted but never timed. A job whose every report comes later than that gets no estimate, and needs a higher `stall_limit`. If only some items outlast the limit, their time is left out and the range runs low.
 - After a stall, the job warms up again until `warm_up` of work has been timed, in any stages. It keeps the costs that it had learned. A pause isn't a stall, and nor is time spent complete or waiting for work.
 - Announce each pause with `pause` and `resume`, since a silence within the stall limit is timed as work.
-- A pause never makes a job stalled, but after one that leaves its last report older than the stall limit, it warms up until it advances.
+- A pause never makes a job stalled, but after one that leaves its last report or skip older than the stall limit, it warms up until it advances.
 - A time is offered during the first item, though it may miss an overhead that's paid at an item's end.
-- A report means work that was just done, so reporting skipped work, such as the part of a download that you already had, makes the job look fast. Leave it out of the total, or report it between `pause` and `resume`.
+- A report means work that was just done, so use `skip` for work that needn't be done.
 - A wide range means that the work so far says little about what's left, as when only large files have been copied and only tiny ones remain. It narrows once both kinds have been seen.
-- Stages share one timeline, and their times add up. They may take turns in any order, and each report is charged the time since the job's previous one. Work that runs side by side all the way, such as reading and writing the same bytes, is best declared as one stage.
+- Stages share one timeline, and their times add up. They may take turns in any order, and each report is charged the time since the job's previous report or skip. Work that runs side by side all the way, such as reading and writing the same bytes, is best declared as one stage.
 - A stage's time is guessed from its weight until its timed reports span `warm_up`. The span includes other stages' timed work, so a quick stage that takes turns with a slow one soon predicts its own time. It goes on resting on its weight if it has been charged no time at all, or if it has units left and none were timed.
 - No range foresees a change of speed. After one, it stretches to cover both the average pace and the recent one.
 
 ## What's proved
 - The job is complete, and its fraction is 1, exactly when every stage has done all its declared items and no total is open.
 - No high end is offered while any open total has no standing guess.
-- The fraction is always from 0 to 1, and no report, pause, resume or revision of an open total makes it go back.
-- A new job has just the stages and totals that it was given. A report adds exactly its work to its own stage, and a revision sets its stage's total and changes no other count. Opening or closing a total changes no count or cost, and no other call opens or closes one, or changes its guess. Each of the five is refused exactly for the reasons above, and then changes nothing.
+- The fraction is always from 0 to 1, and no report, skip, pause, resume or revision of an open total makes it go back.
+- A new job has just the stages and totals that it was given. A report or a skip adds exactly its work to its own stage, and a revision sets its stage's total and changes no other count. Opening or closing a total changes no count or cost, and no other call opens or closes one, or changes its guess. Each of the six is refused exactly for the reasons above, and then changes nothing.
+- Skipped and reported work together never exceed the total.
+- A skip changes no cost, adds no timed work, and only restarts the warm-up if it ends a stall. An empty one changes nothing, and one in a pause leaves the job just as a report would.
+- A report that directly follows a skip outside a pause adds exactly the time since the skip to the job's timed work, unless either is empty or refused, that time is over your `stall_limit`, or the skip left no items to do.
 - The first report after a pause of any length leaves the costs just as they'd be with that time cut out. That later ones do too is only tested. Pausing, resuming and reporting during a pause change no cost.
 - However long a job that isn't paused waits for work, a report that comes a given time after the next revision leaves the same costs. That later reports do too is only tested. Units that are reported during a wait change no cost.
 - A job that's not complete, waiting or paused is called stalled exactly when it has run for longer than your `stall_limit` since it began, last advanced or was given work when it had none. Pauses don't count toward that. No other job is called stalled.
-- No time left, even an "at least", is offered when the last report of any work is older than your `stall_limit`, or while the job is paused, or before its stages' timed work adds up to your `warm_up`. Exactly how much time each stage is charged is only tested.
-- No stall is timed as work. A report that ends one changes no cost, whatever came before it, and no report is charged more than the working time since the one before it. No revision changes a cost either.
+- No time left, even an "at least", is offered when the last report or skip of any work is older than your `stall_limit`, or while the job is paused, or before its stages' timed work adds up to your `warm_up`. Exactly how much time each stage is charged is only tested.
+- No stall is timed as work. A report that ends one changes no cost, whatever came before it, and no report is charged more than the working time since the report or skip before it. No revision changes a cost either.
 - Once a job has stalled, no time is offered until its stages have been charged another `warm_up` of work, whatever calls follow. That supposes that none of them is given a time from before it stalled.
 - No range, for the time left or for a cost, is negative or upside down, and no "at least" is negative.
 - A stage keeps at most 64 samples, however many reports it gets.
@@ -128,9 +168,10 @@ The proofs don't say that a time is ever offered, that the fraction moves before
 - That an estimate is offered as soon as the job has warmed up, and which reports are timed. These are compared with a model on generated calls, under four sets of options.
 - That the weights matter just while some stage can't predict its own time, which is compared with the same model, and that stages that take turns get a true range at any weights.
 - That "at least" is the low end that closing would give, that a standing guess gives the answers of a closed total of its size, and when a job is said to be waiting for work.
+- That a skip takes away no time that was on offer, unless it leaves no items to do. With exact costs, the range still holds the time that the remaining work needs, whichever files are skipped and wherever downloads pick up.
 - That the range is good. In simulated copies of five mixes of files, with up to heavy jitter, it holds the true time at least nine times in ten. At a steady speed, its high end is typically under 1.3 times its low end.
 - That it's as reliable for a two-stage backup with pauses, outages and revisions, leaving out the warm-up after each outage. It's as narrow too if the stages take turns, and typically within a factor of 3 if one follows the other.
 - That the range stretches when a job speeds up or slows down, and how a stage is estimated from its weight.
-- That no outage, pause or reopening makes a batch of work look quicker than it was, and that no pause or time spent complete restarts the warm-up.
+- That no outage, pause or reopening makes a batch of work look quicker than it was, if nothing is skipped, and that no pause or time spent complete restarts the warm-up.
 - That the two costs are separated correctly, even partway through an item or when a batch takes many calls, and that a stage's fraction is the lowest that they allow.
 - That no cost is NaN or infinite, and that the checks above never fail, on generated sizes, times and options.
