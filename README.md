@@ -143,26 +143,39 @@ A Job is a plain value that never reads the clock. Its memory doesn't grow with 
 - No range foresees a change of speed. After one, it stretches to cover both the average pace and the recent one.
 
 ## What's proved
+**Counts and the fraction**
 - The job is complete, and its fraction is 1, exactly when every stage has done all its declared items and no total is open.
-- No high end is offered while any open total has no standing guess.
-- The fraction is always from 0 to 1, and no report, skip, pause, resume or revision of an open total makes it go back.
-- A new job has just the stages and totals that it was given. A report or a skip adds exactly its work to its own stage, and a revision sets its stage's total and changes no other count. Opening or closing a total changes no count or cost, and no other call opens or closes one, or changes its guess. Each of the six is refused exactly for the reasons above, and then changes nothing.
+- The fraction is always from 0 to 1. No report, skip, pause, resume or revision of an open total makes it go back.
+- A new job has just the stages and totals that you gave it. A report or a skip adds exactly its work to its own stage, and a revision changes only its own stage's total.
 - Skipped and reported work together never exceed the total.
-- A skip changes no cost, adds no timed work, and only restarts the warm-up if it ends a stall. An empty one changes nothing, and one in a pause leaves the job just as a report would.
-- A report that directly follows a skip outside a pause adds exactly the time since the skip to the job's timed work, unless either is empty or refused, that time is over your `stall_limit`, or the skip left no items to do.
-- The first report after a pause of any length leaves the costs just as they'd be with that time cut out. That later ones do too is only tested. Pausing, resuming and reporting during a pause change no cost.
-- However long a job that isn't paused waits for work, a report that comes a given time after the next revision leaves the same costs. That later reports do too is only tested. Units that are reported during a wait change no cost.
-- A job that's not complete, waiting or paused is called stalled exactly when it has run for longer than your `stall_limit` since it began, last advanced or was given work when it had none. Pauses don't count toward that. No other job is called stalled.
-- No time left, even an "at least", is offered when the last report or skip of any work is older than your `stall_limit`, or while the job is paused, or before its stages' timed work adds up to your `warm_up`. Exactly how much time each stage is charged is only tested.
-- No stall is timed as work. A report that ends one changes no cost, whatever came before it, and no report is charged more than the working time since the report or skip before it. No revision changes a cost either.
-- Once a job has stalled, no time is offered until its stages have been charged another `warm_up` of work, whatever calls follow. That supposes that none of them is given a time from before it stalled.
-- No range, for the time left or for a cost, is negative or upside down, and no "at least" is negative.
-- A stage keeps at most 64 samples, however many reports it gets.
+- Only `open_total` and `close_total` open or close a total, or change its guess. They change no count.
+- A call is refused exactly for the reasons under "Calls", and then changes nothing. An empty report or skip changes nothing either.
+
+**Costs**
+- Only a report can change a cost, and not one that ends a stall, or comes during a pause or a wait for work.
+- No stall is timed as work, since no report is charged more than the working time since the report or skip before it.
+- However long you pause, the next report leaves the costs as if there had been no pause. That's for a pause in which nothing is reported or skipped.
+- However long an unpaused job waits for work, the first report after more is declared leaves the same costs. For both pauses and waits, later reports are only tested.
+- A skip adds no timed work, and one in a pause is just like a report.
+- A report that directly follows a skip is charged exactly the time since the skip, if the job isn't paused or stalled and still had items to do.
+
+**The time left**
+- A job is called stalled exactly when it has run for longer than your `stall_limit` without advancing, unless it's complete, waiting or paused. Pauses don't count, and the clock starts again when a job with nothing to do is given work.
+- No time, not even "at least", is offered while the job is paused, when its last report or skip is older than your `stall_limit`, or before `warm_up` of work has been timed.
+- After a stall, no time is offered until another `warm_up` of work has been timed. That supposes that no later call is given a time from before the job stalled.
+- A skip only starts that wait if it ends a stall. That a warmed-up job is still offered a time after any other skip is only tested, and a skip in a pause can leave it warming up.
+- No high end is offered while any open total has no standing guess.
+- No time left or cost is negative, and no range is upside down.
+
+**Limits**
+- A stage's history never grows past 64 entries, however many reports it gets.
 - No sum of integers overflows, and no index is out of range.
 
-The claims are on Job's methods in time_remaining.stet, and those about several calls are in proved.stet.
+The proofs follow how much time the job counts as work. Which stage is charged for it, and how it's turned into costs, a fraction and a range, are only tested. So they don't say that a time is ever offered, that the fraction moves before the end, or that any estimate is accurate. Nor do they rule out a cost that's NaN.
 
-The proofs don't say that a time is ever offered, that the fraction moves before the end, or that either is accurate. Nor do they rule out NaN. That the predicted seconds and the fraction are neither negative nor NaN is checked on every call, and a panic there would be a bug in this package. So what's proved of `outlook` and `fraction` is for calls that pass those checks.
+`outlook` and `fraction` check on every call that their answer isn't negative or NaN, and what's proved of them is for calls that pass. A panic there would be a bug in this package. A negative count, a weight under 1, or a `stall_limit` or `warm_up` of 0 isn't refused: it panics in your own code, where you build the value.
+
+The claims are on Job's methods in time_remaining.stet, and those about several calls are in proved.stet.
 
 ## What's only tested
 - That an estimate is offered as soon as the job has warmed up, and which reports are timed. These are compared with a model on generated calls, under four sets of options.
