@@ -1,0 +1,120 @@
+// Follows jobs whose times seem to say more about the two costs than they do.
+import time_remaining { Job, Stage, TimeLeft, Work }
+
+const megabyte = 1_000_000
+
+// How long a worker takes.
+data Speed { per_file: Duration, per_megabyte: Duration }
+
+// The time is the job's working time so far.
+data Report { work: Work, time: Duration }
+
+// Each worker takes the next file when it's free, and reports it whole.
+fn copy_files(sizes: [Int], speed: Speed, workers: Size = 1) -> List<Report> {
+  var reports = List<Report>(), done = List.filled(workers, Work {})
+  for size in sizes {
+    next = done.find_min_by(work => time_for(work, speed)) else panic("there's a worker")
+    done[next] = Work { items: done[next].items + 1, units: done[next].units + size }
+    reports.push(Report { work: Work { items: 1, units: size }, time: time_for(done[next], speed) })
+  }
+
+  reports.sorted_by(report => report.time)
+}
+
+fn time_for(work: Work, speed: Speed) -> Duration {
+  work.items * speed.per_file + work.units * speed.per_megabyte / megabyte
+}
+
+// Everything after the first few reports takes this percentage of the time that it did.
+fn with_new_pace(reports: [Report], after: Size, percent: Int) -> List<Report> {
+  change = reports[after - 1].time
+  reports.map(report => Report {
+    ..report,
+    time: min(report.time, change) + max(report.time - change, 0s) * percent / 100,
+  })
+}
+
+// A job that's given its reports as its working time goes by.
+type Run { job: Job, reports: List<Report>, made: Size = 0 }
+
+fn Run.new(reports: [Report]) -> Run {
+  total = Work {
+    items: reports.sum(report => Int(report.work.items)),
+    units: reports.sum(report => Int(report.work.units)),
+  }
+
+  Run { job: Job([Stage { name: "copy", total }], MonotonicTime.distant_past()), reports }
+}
+
+fn Run.whole(self) -> Duration { @reports[@reports.size - 1].time }
+
+fn Run.clock(self, time: Duration) -> MonotonicTime { MonotonicTime.distant_past() + time }
+
+fn Run.report_next(edit self) {
+  report = @reports[@made]
+  @job.report("copy", report.work, @clock(report.time))
+  @made += 1
+}
+
+fn Run.range_at(edit self, time: Duration) -> TimeLeft? {
+  while @made < @reports.size and @reports[@made].time <= time { @report_next() }
+  if @job.outlook(@clock(time)) is :time_left(left) { left } else { none }
+}
+
+fn Run.holds_at(edit self, time: Duration, truth: Duration) -> Bool {
+  @range_at(time) is some(left) and left.low <= truth <= left.high
+}
+
+fn Run.is_narrow_at(edit self, time: Duration) -> Bool {
+  @range_at(time) is some(left) and left.high * 10 < left.low * 13
+}
+
+// The part of the looks, once a second, that get a range with the truth in it.
+fn coverage(reports: [Report], first: Duration, last: Duration) -> F64 {
+  var run = Run(reports), looks = 0, hits = 0
+  for second in first.seconds()..=last.seconds() {
+    looks += 1
+    if run.holds_at(second * 1s, run.whole() - second * 1s) { hits += 1 }
+  }
+
+  F64(hits) / F64(looks)
+}
+
+const usual_speed = Speed { per_file: 20ms, per_megabyte: 20ms }
+
+fn large_then_tiny() -> List<Int> {
+  List.filled_by(40, i => (10 + 37 * i % 140) * megabyte) + List.filled(3000, 1000)
+}
+
+test "four workers that report whole files get a range that holds the truth" {
+  reports = copy_files(large_then_tiny(), Speed { per_file: 80ms, per_megabyte: 80ms }, workers: 4)
+  var run = Run(reports)
+  expect run.holds_at(57s, 65.5s)
+  expect coverage(reports, 7s, 61s) >= 0.9
+}
+
+test "one worker gets a narrow range from the same files" {
+  var run = Run(copy_files(large_then_tiny(), usual_speed))
+  expect run.holds_at(57s, 65.5s) and run.is_narrow_at(57s)
+}
+
+fn growing_then_large() -> List<Int> {
+  List.filled_by(3000, i => 1000 + i) + List.filled(40, 80 * megabyte)
+}
+
+test "a slowdown among files sorted by size isn't taken for the cost of their bytes" {
+  var run = Run(with_new_pace(copy_files(growing_then_large(), usual_speed), 1000, 200))
+  expect run.holds_at(58s, 171.9s)
+}
+
+test "with no slowdown, the same files get a narrow range" {
+  var run = Run(copy_files(growing_then_large(), usual_speed))
+  expect run.holds_at(58s, 66.9s) and run.is_narrow_at(58s)
+}
+
+test "files that differ by less than the clock can show don't rule out the cost of a byte" {
+  sizes = [2900, 2910, 2920, 2930] + List.filled(5, 400 * megabyte)
+  reports = copy_files(sizes, Speed { per_file: 2s, per_megabyte: 10ms })
+  var run = Run(reports)
+  expect coverage(reports, 3s, run.whole()) == 1.0
+}
