@@ -1,4 +1,5 @@
 // Follows jobs whose times seem to say more about the two costs than they do.
+import random
 import time_remaining { Job, Stage, TimeLeft, Work }
 
 const megabyte = 1_000_000
@@ -117,4 +118,40 @@ test "files that differ by less than the clock can show don't rule out the cost 
   reports = copy_files(sizes, Speed { per_file: 2s, per_megabyte: 10ms })
   var run = Run(reports)
   expect coverage(reports, 3s, run.whole()) == 1.0
+}
+
+type Order = large_first | small_first | shuffled
+
+test "the range holds the truth nine times in ten, with several workers that report whole files" {
+  (order, workers) = (each(Order.all), each(2, 4, 8))
+  speed = Speed { per_file: workers * 20ms, per_megabyte: workers * 20ms }
+  var covered = 0.0
+  for seed in 0..5 {
+    var rng = random.new(seed)
+    small = List.filled_by(3000, _ => rng.between(0, 20_000))
+    large = List.filled_by(40, _ => rng.between(10 * megabyte, 150 * megabyte))
+    var sizes = if order == :large_first { large + small } else { small + large }
+    if order == :shuffled { rng.shuffle(edit sizes) }
+    reports = copy_files(sizes, speed, workers)
+    covered += coverage(reports, 7s, reports[reports.size - 1].time) / 5.0
+  }
+
+  expect covered >= 0.9
+}
+
+type Sorted = growing_evenly | growing_ever_faster | shrinking
+
+// The sorted files take a minute or more, and files of quite another size follow them.
+test "the range holds the truth soon after any large change of pace among sorted files" {
+  (sizes, sorted) = match each(Sorted.all) {
+    :growing_evenly => (growing_then_large(), 3000)
+    :growing_ever_faster => {
+      (List.filled_by(3000, i => i * i / 100) + List.filled(40, 80 * megabyte), 3000)
+    }
+    :shrinking => (List.filled_by(60, i => (100 - i) * megabyte) + List.filled(3000, 1000), 60)
+  }
+
+  after = sorted * each(1, 2, 5) / 10
+  reports = with_new_pace(copy_files(sizes, usual_speed), after, each(25, 50, 150, 200, 400))
+  expect coverage(reports, reports[after].time + 15s, reports[reports.size - 1].time) == 1.0
 }
