@@ -1,7 +1,7 @@
 # Notes
 
 ## Open questions
-- Should a skip that ends a stall bring the estimate straight back? A job that had warmed up is to be offered its time straight after a skip, but rule 9 forbids that after a stall. Rule 9 is kept, so the job warms up again.
+None.
 
 ## Rules that must always hold
 1. I'm told that the job is complete, or shown 100%, only when every item that I declared is done.
@@ -35,6 +35,7 @@
 - Skipped work counts as done, and as progress, but is never timed. The working time since the report or skip before it is dropped, and the next report is timed from the skip. During a pause, a skip is just like a report.
 - A skipped item isn't taken to be the one that's under way, so pieces that were timed before it go with the next item that's reported.
 - Reports that come within a twentieth of the wait for the one before them arrive together, and share its time. So an item may be reported just before its units, or a batch in many calls.
+- Times that agree to the microsecond aren't taken to be any more exact than that, in deciding whether they clearly separate the costs.
 - An item's first piece may or may not hold its overhead, so it doesn't set the cost of a unit until the item is finished. If it's the only piece that has been timed, a unit may cost anything from nothing to what it did there. The low end of the range supposes that an item under way has paid its overhead.
 - A stall ends with a report or a skip, even one in a later pause, or with a revision that leaves the job complete or waiting. The wait for `warm_up` outlasts any pause, wait for work, completion and reopening that follow.
 - The time that a job spends complete or waiting for work is treated as a pause, and the working time since its last report or skip is dropped too.

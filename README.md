@@ -137,10 +137,17 @@ A Job is a plain value that never reads the clock. Its memory doesn't grow with 
 - A pause never makes a job stalled, but after one that leaves its last report or skip older than the stall limit, it warms up until it advances.
 - A time is offered during the first item, though it may miss an overhead that's paid at an item's end.
 - A report means work that was just done, so use `skip` for work that needn't be done.
-- A wide range means that the work so far says little about what's left, as when only large files have been copied and only tiny ones remain. It narrows once both kinds have been seen.
 - Stages share one timeline, and their times add up. They may take turns in any order, and each report is charged the time since the job's previous report or skip. Work that runs side by side all the way, such as reading and writing the same bytes, is best declared as one stage.
 - A stage's time is guessed from its weight until its timed reports span `warm_up`. The span includes other stages' timed work, so a quick stage that takes turns with a slow one soon predicts its own time. It goes on resting on its weight if it has been charged no time at all, or if it has units left and none were timed.
-- No range foresees a change of speed. After one, it stretches to cover both the average pace and the recent one.
+- No range foresees a change of speed. After one, it stretches to cover both the average pace and the recent one, within the limit below.
+- **With several workers, declare one stage, and have each report its large files in pieces** as it goes, at least once a second, with the item in the last. A file that's reported whole is charged only the time since any worker's last report, which says little about its cost, so the range stays wide. Either way, the range supposes that the workers all stay busy, and runs low if a few are left with the last large files.
+
+## When the costs are in doubt
+A wide range means that the work so far says little about what's left, as when only large files have been copied and only tiny ones remain. It narrows once both kinds have been seen. Meanwhile the fraction is the lowest that the costs allow.
+
+**While the times so far don't clearly separate the two costs, neither cost is ruled out.** They're clearly separated once items alone, and units alone, would each miss the times by about three times as much as the best balance of the two does. Until then, the range covers every balance that misses by less, even one in which an item or a unit costs nothing.
+
+**The limit** is that times can mislead and still be clear. If the speed changes just as the sizes do, or drifts in step with them, that's taken for a cost. A small change among sorted files may be too, and so may workers that report whole files of very uneven sizes. The range can then miss until other work is seen.
 
 ## What's proved
 **Counts and the fraction**
@@ -184,7 +191,8 @@ The claims are on Job's methods in time_remaining.stet, and those about several 
 - That a skip takes away no time that was on offer, unless it leaves no items to do. With exact costs, the range still holds the time that the remaining work needs, whichever files are skipped and wherever downloads pick up.
 - That the range is good. In simulated copies of five mixes of files, with up to heavy jitter, it holds the true time at least nine times in ten. At a steady speed, its high end is typically under 1.3 times its low end.
 - That it's as reliable for a two-stage backup with pauses, outages and revisions, leaving out the warm-up after each outage. It's as narrow too if the stages take turns, and typically within a factor of 3 if one follows the other.
-- That the range stretches when a job speeds up or slows down, and how a stage is estimated from its weight.
+- That it holds the truth nine times in ten with two to eight workers that report whole files, for three orders of files.
+- That the range stretches when a job speeds up or slows down, even among files that are sorted by size, and how a stage is estimated from its weight.
 - That no outage, pause or reopening makes a batch of work look quicker than it was, if nothing is skipped, and that no pause or time spent complete restarts the warm-up.
 - That the two costs are separated correctly, even partway through an item or when a batch takes many calls, and that a stage's fraction is the lowest that they allow.
 - That no cost is NaN or infinite, and that the checks above never fail, on generated sizes, times and options.

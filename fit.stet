@@ -44,6 +44,13 @@ pub data Fit {
 // Keeps exact samples from ruling a cost out altogether, and is far above any rounding error.
 const least_doubt = 1e-9
 
+// The times clearly separate the costs once each cost alone would miss them by about this many
+// times as much as the best balance does. A mere change of pace among sorted files can reach 2.
+const clear_factor = 3.0
+
+// Times are only known to the microsecond, however well they agree.
+const tick_seconds = 1e-6
+
 // Returns none if the samples hold no time. No item's overhead is taken to exceed overhead_limit.
 pub fn fit(samples: [Sample], overhead_limit: F64) -> Fit? {
   claim if has_no_minus(overhead_limit) and every sample in samples { sample.has_no_minus() } {
@@ -141,32 +148,42 @@ fn regress(samples: [Sample], total: Sample) -> Line {
   points = samples.map(sample => point(sample, total))
   spread = points.sum(p => p.lean * p.x)
   if spread < least_doubt * least_doubt {
-    return Line { slope: 0.5, slope_doubt: 1.0, noise: noise_around(points, 0.5) }
+    noise = noise_for(scatter_around(points, 0.5), points.size)
+    return Line { slope: 0.5, slope_doubt: 1.0, noise }
   }
 
   slope = points.sum(p => p.lean * p.y) / spread
-  noise = noise_around(points, slope.clamp(0.0, 1.0))
+  scatter = scatter_around(points, slope.clamp(0.0, 1.0))
+  noise = noise_for(scatter, points.size)
   mean_lean = points.sum(p => p.time * p.lean)
   lean_deviation = points.sum(p => p.time * (p.lean - mean_lean).powi(2)).sqrt()
-  Line {
-    slope,
-    slope_doubt: max(noise, least_doubt) * lean_deviation / spread + least_doubt,
-    noise,
-  }
+  from_chance = max(noise, least_doubt) * lean_deviation / spread
+
+  // Chance evens out over many samples, but errors that go with the mix don't, as when workers
+  // overlap or the pace changes among sorted files. So they could pass for one of the costs.
+  rounding = tick_seconds * F64(points.size) / total.seconds
+  reach = clear_factor * max(scatter, rounding) * lean_deviation / spread
+  from_bias = if reach < slope < 1.0 - reach { 0.0 } else { reach }
+  Line { slope, slope_doubt: max(from_chance, from_bias) + least_doubt, noise }
 }
 
-// A 95% bound on the error in the total time, supposing that a sample's variance grows in
-// proportion to its length.
-fn noise_around(points: [Point], slope: F64) -> F64 {
+// How far a typical sample is from the line, as a part of its time. This supposes that a sample's
+// variance grows in proportion to its length.
+fn scatter_around(points: [Point], slope: F64) -> F64 {
   squares = points.sum(p => {
     error = p.y - slope * p.x
     length = p.time - error / 2.0  // This is halfway between its real and predicted times.
     if length > 0.0 { error * error / length } else { 0.0 }
   })
 
-  freedom = F64(points.size - 2)
+  squares.sqrt()
+}
+
+// A 95% bound on the error in the total time of some samples.
+fn noise_for(scatter: F64, count: Size) -> F64 {
+  freedom = F64(count - 2)
   students_t = 2.0 + 2.5 / freedom + 8.0 / freedom.powi(3)  // This is within 3% of the tables.
-  students_t * (squares / freedom).sqrt()
+  students_t * scatter / freedom.sqrt()
 }
 
 // Whether a number isn't negative, or even -0.0, which would give a quotient a minus sign. NaN
