@@ -7,8 +7,11 @@ const megabyte = 1_000_000
 // How long a worker takes.
 data Speed { per_file: Duration, per_megabyte: Duration }
 
+// A report may be made in a pause that begins at the one before it, or may follow an outage.
+type Upset = calm | pause | outage
+
 // The time is the job's working time so far.
-data Report { work: Work, time: Duration }
+data Report { work: Work, time: Duration, upset: Upset = :calm }
 
 // Each worker takes the next file when it's free, and reports it whole.
 fn copy_files(sizes: [Int], speed: Speed, workers: Size = 1) -> List<Report> {
@@ -20,6 +23,22 @@ fn copy_files(sizes: [Int], speed: Speed, workers: Size = 1) -> List<Report> {
   }
 
   reports.sorted_by(report => report.time)
+}
+
+// One worker opens each file, and then reports it in pieces, the last with its item.
+fn copy_in_pieces(sizes: [Int], speed: Speed, piece_size: Int = megabyte) -> List<Report> {
+  var reports = List<Report>(), begun = Work {}
+  for size in sizes {
+    begun.items += 1
+    for start in 0..size by piece_size {
+      units = min(size - start, piece_size)
+      begun.units += units
+      work = Work { items: if start + units == size { 1 } else { 0 }, units }
+      reports.push(Report { work, time: time_for(begun, speed) })
+    }
+  }
+
+  reports
 }
 
 fn time_for(work: Work, speed: Speed) -> Duration {
@@ -36,7 +55,7 @@ fn with_new_pace(reports: [Report], after: Size, percent: Int) -> List<Report> {
 }
 
 // A job that's given its reports as its working time goes by.
-type Run { job: Job, reports: List<Report>, made: Size = 0 }
+type Run { job: Job, reports: List<Report>, made: Size = 0, lost: Duration = 0s }
 
 fn Run.new(reports: [Report]) -> Run {
   total = Work {
@@ -49,12 +68,22 @@ fn Run.new(reports: [Report]) -> Run {
 
 fn Run.whole(self) -> Duration { @reports[@reports.size - 1].time }
 
-fn Run.clock(self, time: Duration) -> MonotonicTime { MonotonicTime.distant_past() + time }
+fn Run.clock(self, time: Duration) -> MonotonicTime { MonotonicTime.distant_past() + time + @lost }
 
 fn Run.report_next(edit self) {
-  report = @reports[@made]
-  @job.report("copy", report.work, @clock(report.time))
+  Report { work, time, upset } = @reports[@made]
+  match upset {
+    :calm => {}
+    :pause => @job.pause(@clock(@reports.get(@made - 1)?.time else 0s))
+    :outage => @lost += 60s
+  }
+
+  @job.report("copy", work, @clock(time))
   @made += 1
+  if upset == :pause {
+    @lost += 5s
+    @job.resume(@clock(time))
+  }
 }
 
 fn Run.range_at(edit self, time: Duration) -> TimeLeft? {
@@ -79,6 +108,18 @@ fn coverage(reports: [Report], first: Duration, last: Duration) -> F64 {
   }
 
   F64(hits) / F64(looks)
+}
+
+// Whether the fraction is never more than 0.1 above the part of the working time that has gone.
+fn keeps_pace(reports: [Report]) -> Bool {
+  var run = Run(reports)
+  for report in reports {
+    run.report_next()
+    gone = report.time.float_seconds() / run.whole().float_seconds()
+    if run.job.fraction() > gone + 0.1 { return false }
+  }
+
+  true
 }
 
 const usual_speed = Speed { per_file: 20ms, per_megabyte: 20ms }
@@ -154,4 +195,35 @@ test "the range holds the truth soon after any large change of pace among sorted
   after = sorted * each(1, 2, 5) / 10
   reports = with_new_pace(copy_files(sizes, usual_speed), after, each(25, 50, 150, 200, 400))
   expect coverage(reports, reports[after].time + 15s, reports[reports.size - 1].time) == 1.0
+}
+
+const slow_to_open = Speed { per_file: 200ms, per_megabyte: 10ms }
+
+fn alike_then_tiny(megabytes: Int) -> List<Int> {
+  List.filled(100, megabytes * megabyte) + List.filled(1000, 1000)
+}
+
+test "a pause or an outage partway through a file doesn't hide what an item costs" {
+  (pieces, piece, upset) = each((4, 3, Upset.pause), (4, 3, Upset.outage), (10, 0, Upset.outage))
+  var reports = copy_in_pieces(alike_then_tiny(pieces), slow_to_open)
+  reports[50 * pieces + piece].upset = upset
+  var run = Run(reports)
+  expect run.holds_at(reports[100 * pieces - 1].time, 200s)
+  expect keeps_pace(reports)
+}
+
+test "an overhead that went untimed in the first file isn't taken to be small" {
+  sizes = [10_000 * megabyte] + List.filled(1000, 1000)
+  var reports = copy_in_pieces(sizes, slow_to_open)
+  reports[0].upset = each(:pause, :outage)
+  var run = Run(reports)
+  expect run.holds_at(100s, 200.2s)
+  expect keeps_pace(reports)
+}
+
+test "a single file still gets a narrow range if its first piece went untimed" {
+  var reports = copy_in_pieces([10_000 * megabyte], slow_to_open)
+  reports[0].upset = each(:pause, :outage)
+  var run = Run(reports)
+  expect run.holds_at(50s, 50.2s) and run.is_narrow_at(50s) and run.job.fraction() > 0.49
 }
