@@ -227,3 +227,35 @@ test "a single file still gets a narrow range if its first piece went untimed" {
   var run = Run(reports)
   expect run.holds_at(50s, 50.2s) and run.is_narrow_at(50s) and run.job.fraction() > 0.49
 }
+
+type Cost = Int where 1 <= it <= 10_000
+type Pieces = Int where 1 <= it <= 6
+type Repeats = Int where 1 <= it <= 12
+
+// Runs of files of one size, and then some tiny ones.
+fn sizes_from(runs: [(Pieces, Repeats)]) -> List<Int> {
+  runs.flat_map(((pieces, count)) => List.filled(count, pieces * megabyte)) + List.filled(20, 1000)
+}
+
+test "exact costs are never ruled out, whichever pieces go untimed" (
+  item_ms: Cost,
+  piece_ms: Cost,
+  runs: List<(Pieces, Repeats)>,
+  upsets: List<(u8, Upset)>,
+) {
+  speed = Speed { per_file: item_ms * 1ms, per_megabyte: piece_ms * 1ms }
+  var reports = copy_in_pieces(sizes_from(runs), speed)
+  for (at, upset) in upsets { reports[Int(at) % reports.size].upset = upset }
+
+  var run = Run(reports)
+  for report in reports {
+    run.report_next()
+    gone = report.time.float_seconds() / run.whole().float_seconds()
+    expect run.job.fraction() <= gone + 1e-6
+
+    // No high end can allow for an overhead until one has been timed.
+    left = run.range_at(report.time) else continue
+    truth = run.whole() - report.time
+    expect left.low <= truth and (truth <= left.high or reports[0].upset != :calm)
+  }
+}
