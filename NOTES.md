@@ -37,6 +37,7 @@ None.
 - Reports that come within a twentieth of the wait for the one before them arrive together, and share its time. So an item may be reported just before its units, or a batch in many calls.
 - Times that agree to the microsecond aren't taken to be any more exact than that, in deciding whether they clearly separate the costs.
 - An item's first piece may or may not hold its overhead, so it doesn't set the cost of a unit until the item is finished. If it's the only piece that has been timed, a unit may cost anything from nothing to what it did there. The low end of the range supposes that an item under way has paid its overhead.
+- If an item's first or last piece is reported but goes untimed, its other end is left out of the costs too, and only the pieces between them count. Until some item's start has been timed, an item may then cost up to the stall limit. Neither holds for the first piece of a closed total's last item, since no other item will pay that overhead.
 - A stall ends with a report or a skip, even one in a later pause, or with a revision that leaves the job complete or waiting. The wait for `warm_up` outlasts any pause, wait for work, completion and reopening that follow.
 - The time that a job spends complete or waiting for work is treated as a pause, and the working time since its last report or skip is dropped too.
 - Work that's reported within 50 ms of working time after a stall, a reopening or a report in a pause isn't timed either, since it was probably done in the time that was dropped. Waiting for work neither starts those 50 ms nor uses them up. A skip outside a pause ends them, and doesn't start them even if it ends a stall.

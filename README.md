@@ -135,7 +135,7 @@ A Job is a plain value that never reads the clock. Its memory doesn't grow with 
 - After a stall, the job warms up again until `warm_up` of work has been timed, in any stages. It keeps the costs that it had learned. A pause isn't a stall, and nor is time spent complete or waiting for work.
 - Announce each pause with `pause` and `resume`, since a silence within the stall limit is timed as work.
 - A pause never makes a job stalled, but after one that leaves its last report or skip older than the stall limit, it warms up until it advances.
-- A time is offered during the first item, though it may miss an overhead that's paid at an item's end.
+- A time is offered during the first item, though it may miss an overhead that's paid at an item's end, or one that went untimed.
 - A report means work that was just done, so use `skip` for work that needn't be done.
 - Stages share one timeline, and their times add up. They may take turns in any order, and each report is charged the time since the job's previous report or skip. Work that runs side by side all the way, such as reading and writing the same bytes, is best declared as one stage.
 - A stage's time is guessed from its weight until its timed reports span `warm_up`. The span includes other stages' timed work, so a quick stage that takes turns with a slow one soon predicts its own time. It goes on resting on its weight if it has been charged no time at all, or if it has units left and none were timed.
@@ -193,6 +193,7 @@ The claims are on Job's methods in time_remaining.stet, and those about several 
 - That it's as reliable for a two-stage backup with pauses, outages and revisions, leaving out the warm-up after each outage. It's as narrow too if the stages take turns, and typically within a factor of 3 if one follows the other.
 - That it holds the truth nine times in ten with two to eight workers that report whole files, for three orders of files.
 - That the range stretches when a job speeds up or slows down, even among files that are sorted by size, and how a stage is estimated from its weight.
+- That exact costs are never ruled out, and the fraction never runs ahead, whichever pieces of files go untimed in pauses and outages.
 - That no outage, pause or reopening makes a batch of work look quicker than it was, if nothing is skipped, and that no pause or time spent complete restarts the warm-up.
 - That the two costs are separated correctly, even partway through an item or when a batch takes many calls, and that a stage's fraction is the lowest that they allow.
 - That no cost is NaN or infinite, and that the checks above never fail, on generated sizes, times and options.

@@ -49,31 +49,37 @@ spec fn Seconds.is_sound(self) -> Bool { not (@low < 0.0 or @high < 0.0 or @high
 
 // An item that has had some of its units reported, but isn't finished.
 data OpenItem {
-  // This may or may not hold the item's overhead, so it's set aside until the item is counted.
-  first_piece: Sample,
+  // This may or may not hold the item's overhead, so it's set aside until the item is counted. It's
+  // none if it went untimed.
+  first_piece: Sample?,
   later_pieces: Sample? = none,
 }
 
 spec fn OpenItem.has_no_minus(self) -> Bool {
-  @first_piece.has_no_minus() and if @later_pieces is some(later) { later.has_no_minus() }
+  (if @first_piece is some(first) { first.has_no_minus() })
+    and if @later_pieces is some(later) { later.has_no_minus() }
 }
 
 pub type Meter {
   samples: List<Sample> = [],  // These end where items do. The last one is still growing.
   open_item: OpenItem? = none,
+  stray_piece: Sample? = none,  // The first piece of an item whose end went untimed.
   slack: Duration = 0s,  // How soon the next report has to come, to arrive together with the last.
+  is_leaving_out: Bool = false,  // Whether the reports that are arriving are kept from the samples.
   all: Sample = Sample {},
   pub readonly timed: Duration = 0s,  // The same as all.seconds, but without rounding errors.
   recent: Sample = Sample {},
   reports: F64 = 0.0,
   longest_gap: Duration = 0s,
+  unseen_gap: Duration = 0s,  // How long an item's untimed start may have taken.
   fit: Fit? = none,
 }
   claim @timed >= 0s and @longest_gap >= 0s
   claim @samples.size <= max_samples
   claim every sample in @samples { sample.has_no_minus() }
   claim if @open_item is some(item) { item.has_no_minus() }
-  claim @recent.has_no_minus()
+  claim if @stray_piece is some(piece) { piece.has_no_minus() }
+  claim @all.has_no_minus() and @recent.has_no_minus()
   claim if @fit is some(found) { found.has_no_minus() }
 
 pub fn Meter.new() -> Meter { Meter {} }
@@ -85,22 +91,28 @@ pub fn Meter.record(edit self, work: Work, elapsed: Duration) {
   sample = Sample.of(work, elapsed)
   is_together = elapsed <= @slack
   @slack = max(@slack - elapsed, elapsed / together_divisor)
+  if not is_together { @is_leaving_out = false }
 
   // A sample holds whole items, so that it has both an item and its overhead.
   match @open_item {
+    none if @is_leaving_out => {}
     none if is_together or work.items > 0 => {
       @add_to_history(sample, can_start: not is_together)
       @add_to_recent(sample)
     }
     none => @open_item = OpenItem { first_piece: sample }
-    some(item) if work.items > 0 => {
-      ends = item.first_piece.plus(sample)
-      @add_to_history(ends.plus(item.later_pieces else Sample {}), can_start: true)
+    some(OpenItem { first_piece: some(first), later_pieces }) if work.items > 0 => {
+      ends = first.plus(sample)
+      @add_to_history(ends.plus(later_pieces else Sample {}), can_start: true)
       @add_to_recent(ends)
       @open_item = none
     }
-    some(item) if is_together and item.later_pieces is none => {
-      @open_item = OpenItem { first_piece: item.first_piece.plus(sample) }
+    some(_) if work.items > 0 => {
+      @give_up_on_item()
+      @is_leaving_out = true
+    }
+    some(OpenItem { first_piece: some(first), later_pieces: none }) if is_together => {
+      @open_item = OpenItem { first_piece: first.plus(sample) }
     }
     some(item) => {
       @open_item = OpenItem { ..item, later_pieces: sample.plus(item.later_pieces else Sample {}) }
@@ -115,17 +127,47 @@ pub fn Meter.record(edit self, work: Work, elapsed: Duration) {
   @fit = @latest_fit()
 }
 
+// Says that the item under way has begun, and that a gap of up to unseen_gap went untimed.
+pub fn Meter.join_item(edit self, unseen_gap: Duration) {
+  if @open_item is none { @open_item = OpenItem { first_piece: none } }
+  @unseen_gap = unseen_gap
+}
+
+// Closes the item under way when one of its ends went untimed. Its overhead could be at either end,
+// so only the pieces between them are kept.
+pub fn Meter.give_up_on_item(edit self) {
+  if @open_item?.later_pieces is some(later) { @add_to_history(later, can_start: true) }
+  @stray_piece = @first_piece()
+  @open_item = none
+}
+
 fn Meter.latest_fit(self) -> Fit? {
   claim if result is some(found) { found.has_no_minus() }
 
-  // No units advance during an item's overhead, so it hides in the gaps at the item's two ends.
-  overhead_limit = 2.0 * @longest_gap.float_seconds()
-  item = @open_item else return fit.fit(@samples, overhead_limit)
-  if item.later_pieces is some(later) { return fit.fit(@samples + [later], overhead_limit) }
+  overhead_limit = @overhead_limit()
+  later = @open_item?.later_pieces
+  found = match later {
+    some(pieces) => fit.fit(@samples + [pieces], overhead_limit)
+    none => fit.fit(@samples, overhead_limit)
+  }
 
-  found = fit.fit(@samples, overhead_limit)
-  if found is not none and @samples.any(sample => sample.units > 0.0) { return found }
-  fit.from_first_piece(item.first_piece, found)
+  has_units = later is not none or @samples.any(sample => sample.units > 0.0)
+  if found is not none and (has_units or @all.units == 0.0) { return found }
+  if @first_piece() is some(piece) { return fit.from_first_piece(piece, found) }
+
+  // Last pieces that were left out are all that there is to go by.
+  fit.fit([@all], @all.seconds)
+}
+
+// The latest first piece that was timed, but isn't in a sample.
+fn Meter.first_piece(self) -> Sample? { @open_item?.first_piece else @stray_piece }
+
+// No units advance during an item's overhead, so it hides in the gaps at the item's two ends.
+fn Meter.overhead_limit(self) -> F64 {
+  claim has_no_minus(result)
+
+  has_timed_start = @first_piece() is not none or @samples.any(sample => sample.items > 0.0)
+  max(@longest_gap * 2, if has_timed_start { 0s } else { @unseen_gap }).float_seconds()
 }
 
 fn Meter.add_to_history(edit self, sample: Sample, can_start: Bool) {

@@ -9,6 +9,12 @@ pub type Elapsed = Duration where it >= 0s
 // A part of the job's timeline, which counts only timed work, in any stage.
 data Span { start: Elapsed, end: Elapsed }
 
+// What has been reported without being timed, since a stage's latest timed report.
+data Untimed {
+  has_item_end: Bool = false,
+  start_gap: Duration? = none,  // If it left an item under way, how long its start may have taken.
+}
+
 pub type Progress {
   pub readonly weight: Weight,
   pub readonly total: Work,
@@ -18,6 +24,8 @@ pub type Progress {
   pub readonly fraction: F64,  // It's held level if newer costs would make it smaller.
   span: Span?,                 // From the start of its first timed work to the end of its latest.
   spare_units: Count = 0,      // The done units that were skipped when it expected no more items.
+  // The meter only hears of this with the next timed report, since untimed work changes no cost.
+  untimed: Untimed = Untimed {},
 } where done.fits_in(total) and spare_units <= done.units
   claim not (@fraction < 0.0)
 
@@ -70,20 +78,35 @@ fn Progress.expected_left(self) -> Work {
   Work { items: expected.items - @done.items, units: expected.units - @done.units }
 }
 
-// charged is the time that the work is taken to have needed, or none if it isn't timed.
-// timed_before is the time that all the job's stages were charged before it.
-pub fn Progress.advance(edit self, work: Work, charged: Elapsed?, timed_before: Elapsed) {
+// elapsed is the time that the work is taken to have needed, and timed_before is the time that all
+// the job's stages were charged before it.
+pub fn Progress.advance(edit self, work: Work, elapsed: Elapsed, timed_before: Elapsed) {
   require not work.is_empty(), work.fits_in(@left())
 
   claim @follows(old self)
 
-  @done = Work { items: @done.items + work.items, units: @done.units + work.units }
-  if charged is some(elapsed) {
-    @meter.record(work, elapsed)
-    @span = Span { start: @span?.start else timed_before, end: timed_before + elapsed }
+  if @untimed.has_item_end { @meter.give_up_on_item() }
+  if @untimed.start_gap is some(gap) { @meter.join_item(gap) }
+  @untimed = Untimed {}
+  @meter.record(work, elapsed)
+  @span = Span { start: @span?.start else timed_before, end: timed_before + elapsed }
+  @add_done(work)
+}
+
+// Any overhead that went untimed with the work is taken to be within the stall limit.
+pub fn Progress.advance_untimed(edit self, work: Work, stall_limit: Duration) {
+  require not work.is_empty(), work.fits_in(@left())
+
+  claim @follows(old self)
+
+  if work.items > 0 {
+    @untimed = Untimed { has_item_end: true }
+  } else if @left().items > 1 or (@is_open() and not @is_caught_up()) {
+    // A missed overhead only matters if another item may have to pay it.
+    @untimed.start_gap = stall_limit
   }
 
-  @raise_fraction()
+  @add_done(work)
 }
 
 pub fn Progress.skip(edit self, work: Work) {
@@ -92,8 +115,17 @@ pub fn Progress.skip(edit self, work: Work) {
   claim @follows(old self)
 
   is_spare = not @expects_more()
-  @advance(work, none, 0s)
+  @add_done(work)
   if is_spare { @spare_units += work.units }
+}
+
+fn Progress.add_done(edit self, work: Work) {
+  require not work.is_empty(), work.fits_in(@left())
+
+  claim @follows(old self)
+
+  @done = Work { items: @done.items + work.items, units: @done.units + work.units }
+  @raise_fraction()
 }
 
 pub fn Progress.revise(edit self, total: Work) {

@@ -168,8 +168,13 @@ pub fn Job.report(edit self, stage: Str, finished: Work, now: MonotonicTime) fai
   @backlog_left = if drops_time { backlog_span } else { max(@backlog_left - elapsed, 0s) }
   if ends_stall { @timed_before_stall = @timed }
 
-  @stages[stage].advance(finished, if is_timed { elapsed } else { none }, @timed)
-  if is_timed { @timed += elapsed }
+  if is_timed {
+    @stages[stage].advance(finished, elapsed, @timed)
+    @timed += elapsed
+  } else {
+    @stages[stage].advance_untimed(finished, @options.stall_limit)
+  }
+
   @stopwatch.mark_advance(now)
 }
 

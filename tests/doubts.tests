@@ -259,3 +259,20 @@ test "exact costs are never ruled out, whichever pieces go untimed" (
     expect left.low <= truth and (truth <= left.high or reports[0].upset != :calm)
   }
 }
+
+test "overheads whose items went untimed aren't charged to the units" {
+  speed = Speed { per_file: 5s, per_megabyte: 100ms }
+  var reports = copy_in_pieces(List.filled(8, 2 * megabyte) + List.filled(200, 1000), speed)
+  for at in [1, 3, 5, 7, 9, 11, 13, 14] { reports[at].upset = :pause }
+  var run = Run(reports)
+  expect run.holds_at(reports[15].time, 1000s)
+  expect run.job.fraction() < 0.04
+}
+
+test "overheads whose items went untimed aren't added up into one" {
+  speed = Speed { per_file: 984ms, per_megabyte: 11ms }
+  var reports = copy_in_pieces(sizes_from([(6, 3), (6, 12)]), speed)
+  for at in [1, 7, 12] { reports[at].upset = :pause }
+  var run = Run(reports)
+  expect run.holds_at(reports[17].time, run.whole() - reports[17].time)
+}
