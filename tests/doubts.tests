@@ -54,6 +54,40 @@ fn with_new_pace(reports: [Report], after: Size, percent: Int) -> List<Report> {
   })
 }
 
+// One report comes late. The work either waits for it, or goes on and is reported behind it.
+fn with_late(reports: [Report], late: Size, delay: Duration, work_waits: Bool) -> List<Report> {
+  var changed = copy reports
+  for edit report in changed[late..] {
+    report.time = if work_waits {
+      report.time + delay
+    } else {
+      max(report.time, reports[late].time + delay)
+    }
+  }
+
+  changed
+}
+
+type Calls = item_first | units_first
+
+// Each batch of files is reported when it ends, with two calls for each file.
+fn in_two_calls(reports: [Report], calls: Calls, batch_size: Int, lag: Duration) -> List<Report> {
+  var split = List<Report>()
+  for batch in reports.chunks(batch_size) {
+    var time = batch[batch.size - 1].time
+    for report in batch {
+      item = Work { items: report.work.items }
+      units = Work { units: report.work.units }
+      for work in if calls == :item_first { [item, units] } else { [units, item] } {
+        split.push(Report { work, time })
+        time += lag
+      }
+    }
+  }
+
+  split
+}
+
 // A job that's given its reports as its working time goes by.
 type Run { job: Job, reports: List<Report>, made: Size = 0, lost: Duration = 0s }
 
@@ -275,4 +309,38 @@ test "overheads whose items went untimed aren't added up into one" {
   for at in [1, 7, 12] { reports[at].upset = :pause }
   var run = Run(reports)
   expect run.holds_at(reports[17].time, run.whole() - reports[17].time)
+}
+
+test "one late piece among files that are alike doesn't hide what an item costs" {
+  late = 95 * 4 + 1
+  delay = each(50ms, 40ms, 100ms, 200ms)
+  reports = with_late(copy_in_pieces(alike_then_tiny(4), slow_to_open), late, delay, true)
+  var run = Run(reports)
+  expect reports[late].time == 23.02s + delay and run.holds_at(23.02s + delay, 201s)
+  expect keeps_pace(reports)
+}
+
+test "a late piece that holds up the next file's first reports doesn't hide what an item costs" {
+  reports = with_late(copy_in_pieces(alike_then_tiny(10), slow_to_open), 157, 300ms, false)
+  var run = Run(reports)
+  expect run.holds_at(30s, 200s)
+  expect keeps_pace(reports)
+}
+
+test "reporting each item before its units doesn't make the bytes look free" {
+  speed = Speed { per_file: 10ms, per_megabyte: 10ms }
+  small = copy_files(List.filled(100, 10 * megabyte), speed)
+  large = copy_in_pieces([10_000 * megabyte], speed, 100 * megabyte)
+  reports = in_two_calls(small, :item_first, 1, each(0us, 10us))
+    + large.map(report => Report { ..report, time: report.time + 11s })
+  var run = Run(reports)
+  expect run.holds_at(11.5s, 99.5s)
+  expect keeps_pace(reports)
+}
+
+test "reporting a batch's units before its items doesn't make the items look free" {
+  reports = in_two_calls(copy_files(alike_then_tiny(4), slow_to_open), :units_first, 5, 0s)
+  var run = Run(reports)
+  expect run.holds_at(24s, 200s)
+  expect keeps_pace(reports)
 }
