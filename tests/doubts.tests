@@ -266,9 +266,9 @@ type Cost = Int where 1 <= it <= 10_000
 type Pieces = Int where 1 <= it <= 6
 type Repeats = Int where 1 <= it <= 12
 
-// Runs of files of one size, and then some tiny ones.
-fn sizes_from(runs: [(Pieces, Repeats)]) -> List<Int> {
-  runs.flat_map(((pieces, count)) => List.filled(count, pieces * megabyte)) + List.filled(20, 1000)
+// Runs of files of one size, and then the last files.
+fn sizes_from(runs: [(Pieces, Repeats)], last: [Int] = List.filled(20, 1000)) -> List<Int> {
+  runs.flat_map(((pieces, count)) => List.filled(count, pieces * megabyte)) + last
 }
 
 test "exact costs are never ruled out, whichever pieces go untimed" (
@@ -343,4 +343,55 @@ test "reporting a batch's units before its items doesn't make the items look fre
   var run = Run(reports)
   expect run.holds_at(24s, 200s)
   expect keeps_pace(reports)
+}
+
+type Tail = many_tiny | one_huge
+
+// Runs of files of one size, and then work that they say little about.
+fn steady_job(runs: [(Pieces, Repeats)], tail: Tail, speed: Speed, is_whole: Bool) -> List<Report> {
+  sizes =
+    sizes_from(runs, if tail == :many_tiny { List.filled(200, 1000) } else { [200 * megabyte] })
+  if is_whole { copy_files(sizes, speed) } else { copy_in_pieces(sizes, speed) }
+}
+
+type QuickCost = Int where 1 <= it <= 500
+
+test "no single late report puts the fraction far ahead" (
+  item_ms: QuickCost,
+  piece_ms: QuickCost,
+  runs: List<(Pieces, Repeats)>,
+  tail: Tail,
+  is_whole: Bool,
+  late: u8,
+  delay_ms: Cost,
+  work_waits: Bool,
+) {
+  speed = Speed { per_file: item_ms * 1ms, per_megabyte: piece_ms * 1ms }
+  on_time = steady_job(runs, tail, speed, is_whole)
+  reports = with_late(on_time, Int(late) % on_time.size, delay_ms * 1ms, work_waits)
+  var run = Run(reports)
+  for report in on_time {
+    run.report_next()
+
+    // No fraction can foresee the delay, so this goes by the work that's done.
+    done = report.time.float_seconds() / on_time[on_time.size - 1].time.float_seconds()
+    expect run.job.fraction() <= done + 0.1
+  }
+}
+
+type BatchSize = Int where 1 <= it <= 5
+type Lag = Int where 0 <= it <= 10
+
+test "no way of reporting files in two calls puts the fraction far ahead" (
+  item_ms: QuickCost,
+  piece_ms: QuickCost,
+  runs: List<(Pieces, Repeats)>,
+  tail: Tail,
+  calls: Calls,
+  batch_size: BatchSize,
+  lag_us: Lag,
+) {
+  speed = Speed { per_file: item_ms * 1ms, per_megabyte: piece_ms * 1ms }
+  whole_files = steady_job(runs, tail, speed, is_whole: true)
+  expect keeps_pace(in_two_calls(whole_files, calls, batch_size, lag_us * 1us))
 }
