@@ -18,6 +18,7 @@ None.
 12. However long the job waits for work, the estimated speed is the same.
 13. A skip never changes what an item or a unit is estimated to cost.
 14. Skipped and reported work together never exceed what I declared.
+15. In a steady job, no single late report, pause or outage puts the fraction far ahead of the truth, and nor does reporting a file in two calls.
 
 ## Other rules
 - A stage is finished when its total is closed and its items are done, even if some of its declared units never came. A job with no items and no open total is complete. Revising or opening a total can reopen a complete job.

@@ -147,7 +147,9 @@ A wide range means that the work so far says little about what's left, as when o
 
 **While the times so far don't clearly separate the two costs, neither cost is ruled out.** They're clearly separated once items alone, and units alone, would each miss the times by about three times as much as the best balance of the two does. Until then, the range covers every balance that misses by less, even one in which an item or a unit costs nothing.
 
-**The limit** is that times can mislead and still be clear. If the speed changes just as the sizes do, or drifts in step with them, that's taken for a cost. A small change among sorted files may be too, and so may workers that report whole files of very uneven sizes. The range can then miss until other work is seen.
+**One report alone doesn't settle the costs,** since it may have come late, or be the first of two calls for a file. If it's all that tells them apart, they stay in doubt until another agrees. So the first large file after many tiny ones only narrows the range if it's reported in pieces.
+
+**The limit** is that times can mislead and still be clear. If the speed changes just as the sizes do, or drifts in step with them, that's taken for a cost. A small change among sorted files may be too, and so may workers that report whole files of very uneven sizes, or two reports that are late in the same way. The range can then miss, and the fraction can run ahead, until other work is seen.
 
 ## What's proved
 **Counts and the fraction**
@@ -194,6 +196,7 @@ The claims are on Job's methods in time_remaining.stet, and those about several 
 - That it holds the truth nine times in ten with two to eight workers that report whole files, for three orders of files.
 - That the range stretches when a job speeds up or slows down, even among files that are sorted by size, and how a stage is estimated from its weight.
 - That exact costs are never ruled out, and the fraction never runs ahead, whichever pieces of files go untimed in pauses and outages.
+- That in a steady job, no single late report puts the fraction more than 0.1 ahead of the work that's done, and nor does reporting files in two calls.
 - That no outage, pause or reopening makes a batch of work look quicker than it was, if nothing is skipped, and that no pause or time spent complete restarts the warm-up.
 - That the two costs are separated correctly, even partway through an item or when a batch takes many calls, and that a stage's fraction is the lowest that they allow.
 - That no cost is NaN or infinite, and that the checks above never fail, on generated sizes, times and options.

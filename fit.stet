@@ -6,12 +6,18 @@
 import ./work { Work }
 
 // Some work, and the time that it took.
-pub data Sample { items: F64 = 0.0, units: F64 = 0.0, seconds: F64 = 0.0 }
+pub data Sample {
+  items: F64 = 0.0,
+  units: F64 = 0.0,
+  seconds: F64 = 0.0,
+  leeway: F64 = 0.0,  // The most by which one late report could have put its seconds out.
+}
 
 pub fn Sample.of(work: Work, elapsed: Duration = 0s) -> Sample {
   claim if elapsed >= 0s { result.has_no_minus() }
 
-  Sample { items: F64(work.items), units: F64(work.units), seconds: elapsed.float_seconds() }
+  seconds = elapsed.float_seconds()
+  Sample { items: F64(work.items), units: F64(work.units), seconds, leeway: seconds }
 }
 
 pub fn Sample.plus(self, other: Sample) -> Sample {
@@ -21,6 +27,7 @@ pub fn Sample.plus(self, other: Sample) -> Sample {
     items: @items + other.items,
     units: @units + other.units,
     seconds: @seconds + other.seconds,
+    leeway: max(@leeway, other.leeway),
   }
 }
 
@@ -50,6 +57,10 @@ const clear_factor = 3.0
 
 // Times are only known to the microsecond, however well they agree.
 const tick_seconds = 1e-6
+
+// A sample's leverage is the part of its own error that the line bends to hide. With less than
+// this, a late report shows up as scatter.
+const high_leverage = 0.25
 
 // Returns none if the samples hold no time. No item's overhead is taken to exceed overhead_limit.
 pub fn fit(samples: [Sample], overhead_limit: F64) -> Fit? {
@@ -120,11 +131,17 @@ fn split(total: Sample, overhead_share: F64) -> Rates {
 
 // A sample as a point on a line through the origin, whose slope is the overhead's share.
 data Point {
-  x: F64,     // The sample's part of all the items, less its part of all the units.
-  y: F64,     // Its part of all the time, less its part of all the units.
-  lean: F64,  // From -1 if it's all units to 1 if it's all items, however fast it went.
-  time: F64,  // Its part of all the time.
+  items: F64,  // The sample's part of all the items.
+  units: F64,  // Its part of all the units.
+  time: F64,   // Its part of all the time.
+  lean: F64,   // From -1 if it's all units to 1 if it's all items, however fast it went.
 }
+
+fn Point.x(self) -> F64 { @items - @units }
+
+fn Point.y(self) -> F64 { @time - @units }
+
+fn Point.size(self) -> F64 { @items + @units }
 
 fn point(sample: Sample, total: Sample) -> Point {
   time = sample.seconds / total.seconds
@@ -132,7 +149,7 @@ fn point(sample: Sample, total: Sample) -> Point {
   // With only one kind of work, there's no mix to vary.
   items = if total.items > 0.0 { sample.items / total.items } else { sample.units / total.units }
   units = if total.units > 0.0 { sample.units / total.units } else { items }
-  Point { x: items - units, y: time - units, lean: (items - units) / (items + units), time }
+  Point { items, units, time, lean: (items - units) / (items + units) }
 }
 
 data Line { slope: F64, slope_doubt: F64, noise: F64 }
@@ -146,13 +163,13 @@ fn regress(samples: [Sample], total: Sample) -> Line {
   if samples.size <= 2 { return Line { slope: 0.5, slope_doubt: 1.0, noise: 0.0 } }
 
   points = samples.map(sample => point(sample, total))
-  spread = points.sum(p => p.lean * p.x)
+  spread = points.sum(p => p.lean * p.x())
   if spread < least_doubt * least_doubt {
     noise = noise_for(scatter_around(points, 0.5), points.size)
     return Line { slope: 0.5, slope_doubt: 1.0, noise }
   }
 
-  slope = points.sum(p => p.lean * p.y) / spread
+  slope = points.sum(p => p.lean * p.y()) / spread
   scatter = scatter_around(points, slope.clamp(0.0, 1.0))
   noise = noise_for(scatter, points.size)
   mean_lean = points.sum(p => p.time * p.lean)
@@ -164,14 +181,85 @@ fn regress(samples: [Sample], total: Sample) -> Line {
   rounding = tick_seconds * F64(points.size) / total.seconds
   reach = clear_factor * max(scatter, rounding) * lean_deviation / spread
   from_bias = if reach < slope < 1.0 - reach { 0.0 } else { reach }
-  Line { slope, slope_doubt: max(from_chance, from_bias) + least_doubt, noise }
+
+  trend = Trend { slope, spread, mean_lean, from_chance }
+  from_lateness = trend.doubt_from_lateness(points, samples, total)
+  Line { slope, slope_doubt: max(max(from_chance, from_bias), from_lateness) + least_doubt, noise }
+}
+
+data Trend { slope: F64, spread: F64, mean_lean: F64, from_chance: F64 }
+
+// The line goes right through a sample that's unlike all the rest, so its error leaves no scatter.
+// This is how far one late report could have moved the slope. It also covers work that's partway
+// through being reported, whose first call looks late.
+fn Trend.doubt_from_lateness(self, points: [Point], samples: [Sample], total: Sample) -> F64 {
+  require points.size == samples.size
+
+  var doubt = 0.0
+  for at, p in points {
+    // Its leverage is size / 2 + lean * x / spread.
+    if p.lean * p.x() < (high_leverage - p.size() / 2.0) * @spread { continue }
+
+    // A late report adds time to its sample. If the work went on meanwhile, the next one loses it.
+    leeway = samples[at].leeway / total.seconds
+    doubt = max(doubt, @tilt_from(@delay(p), leeway))
+    for beside in [at - 1, at + 1] {
+      other = points.get(beside) else continue
+      either_leeway = max(leeway, samples[beside].leeway / total.seconds)
+      doubt = max(doubt, @tilt_from(@transfer(p, other), either_leeway))
+    }
+  }
+
+  doubt
+}
+
+// Time that a late report may have put in the wrong place. Its amount is a second unknown for least
+// squares, beside the slope.
+data Slip {
+  error: F64,   // The weighted error that it would explain.
+  weight: F64,  // Its weighted sum of squares, less the part that a change of pace could mimic.
+  lean: F64,    // Its weighted product with x, by which a change of slope could mimic it.
+  pull: F64,    // How far it leans from where the time belongs.
+}
+
+fn Trend.delay(self, p: Point) -> Slip {
+  Slip {
+    error: @error_at(p),
+    weight: 1.0 / p.size() - 0.5,
+    lean: p.lean,
+    pull: p.lean - @mean_lean,
+  }
+}
+
+fn Trend.transfer(self, p: Point, other: Point) -> Slip {
+  Slip {
+    error: @error_at(p) - @error_at(other),
+    weight: 1.0 / p.size() + 1.0 / other.size(),
+    lean: p.lean - other.lean,
+    pull: p.lean - other.lean,
+  }
+}
+
+fn Trend.error_at(self, p: Point) -> F64 { (p.y() - @slope * p.x()) / p.size() }
+
+// How far a slip may have moved the slope. It may be as large as its leeway, unless the other
+// samples show that it's less.
+fn Trend.tilt_from(self, slip: Slip, leeway: F64) -> F64 {
+  evidence = slip.weight - slip.lean * slip.lean / @spread
+  part = if evidence > least_doubt * (1.0 + slip.weight) {
+    min(slip.error.abs() / evidence + @from_chance * (@spread / evidence).sqrt(), leeway)
+  } else {
+    leeway
+  }
+
+  slip.pull.abs() / @spread * part / max(1.0 - part, least_doubt)
 }
 
 // How far a typical sample is from the line, as a part of its time. This supposes that a sample's
 // variance grows in proportion to its length.
 fn scatter_around(points: [Point], slope: F64) -> F64 {
   squares = points.sum(p => {
-    error = p.y - slope * p.x
+    error = p.y() - slope * p.x()
     length = p.time - error / 2.0  // This is halfway between its real and predicted times.
     if length > 0.0 { error * error / length } else { 0.0 }
   })

@@ -115,7 +115,9 @@ pub fn Meter.record(edit self, work: Work, elapsed: Duration) {
       @open_item = OpenItem { first_piece: first.plus(sample) }
     }
     some(item) => {
-      @open_item = OpenItem { ..item, later_pieces: sample.plus(item.later_pieces else Sample {}) }
+      // If the first piece came late, it may have taken some of these pieces' time.
+      so_far = item.later_pieces else Sample { leeway: item.first_piece?.leeway else 0.0 }
+      @open_item = OpenItem { ..item, later_pieces: sample.plus(so_far) }
       @add_to_recent(sample)
     }
   }
@@ -180,10 +182,20 @@ fn Meter.add_to_history(edit self, sample: Sample, can_start: Bool) {
   }
 
   if @samples.size == max_samples {
-    @samples = List.filled_by(max_samples / 2, i => @samples[2 * i].plus(@samples[2 * i + 1]))
+    @samples = List.filled_by(max_samples / 2, i => {
+      confirmed(@samples[2 * i], @fit).plus(confirmed(@samples[2 * i + 1], @fit))
+    })
   }
 
   @samples.push(sample)
+}
+
+// Samples that are merged can no longer vouch for each other, so this keeps what they've shown.
+fn confirmed(sample: Sample, found: Fit?) -> Sample {
+  claim if sample.has_no_minus() { result.has_no_minus() }
+
+  Seconds { low, high } = at_average_pace(found else return sample, sample)
+  Sample { ..sample, leeway: min(sample.leeway, max(sample.seconds - low, high - sample.seconds)) }
 }
 
 fn Meter.add_to_recent(edit self, sample: Sample) {

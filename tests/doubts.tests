@@ -395,3 +395,13 @@ test "no way of reporting files in two calls puts the fraction far ahead" (
   whole_files = steady_job(runs, tail, speed, is_whole: true)
   expect keeps_pace(in_two_calls(whole_files, calls, batch_size, lag_us * 1us))
 }
+
+test "a new kind of file narrows the range once several reports agree on it" {
+  sizes = List.filled(100, 1000) + List.filled(20, 500 * megabyte)
+  var whole = Run(copy_files(sizes, slow_to_open))
+  expect whole.holds_at(25.3s, 98.7s) and not whole.is_narrow_at(25.3s)
+  expect whole.holds_at(30.5s, 93.5s) and whole.is_narrow_at(30.5s)
+
+  var in_pieces = Run(copy_in_pieces(sizes, slow_to_open, piece_size: 100_000))
+  expect in_pieces.holds_at(25.1s, 98.9s) and in_pieces.is_narrow_at(25.1s)
+}
