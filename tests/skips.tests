@@ -176,3 +176,21 @@ test "a stage that skipped the only file with any units has no time to lend" {
   job.skip("copy", Work { items: 1, units: 1000 }, at(10s))
   expect job.outlook(at(10s)) == :warming_up
 }
+
+// After an outage, 91 calls arrive at once. One of them may be a skip.
+fn job_with_backlog(skipped: Int?) -> Job {
+  var job = steady_job(1000)
+  for call in 0..=90 {
+    now = at(100s + call * 100us)
+    if call == skipped { job.skip("copy", item, now) } else { job.report("copy", item, now) }
+  }
+
+  for second in 101..=105 { job.report("copy", item, at(second * 1s)) }
+  job
+}
+
+test "a skip in a backlog leaves the range as a report would" {
+  outlook = job_with_backlog(each(0, 10)).outlook(at(105s))
+  expect outlook is :time_left(left) and left.low <= 894s <= left.high
+  expect outlook == job_with_backlog(none).outlook(at(105s))
+}
