@@ -211,3 +211,27 @@ pub fn stall_restarts_warm_up(
   is_offered = later.outlook(now) is :time_left(_) | :at_least(_)
   proof_only(not is_offered or later.micros_timed() - job.micros_timed() >= job.warm_up().micros())
 }
+
+// No outage makes its backlog look quick: whatever calls come within 50 ms of a stall, in order,
+// and whatever they skip, no cost changes.
+pub fn backlog_is_never_timed(
+  job: Job,
+  stalled_at: MonotonicTime,
+  calls: [(Call, MonotonicTime)],
+) -> ProofOnly<Bool> {
+  proved require job.has_stalled_by(stalled_at) and job.is_running_at(stalled_at)
+
+  claim result
+
+  var later = copy job, now = stalled_at
+  for (call, time) in calls {
+    invariant later.has_same_costs(job) and later.latest() <= now and stalled_at <= now
+    invariant later.has_stalled_by(now) or later.backlog_left_at(now) >= 50ms - (now - stalled_at)
+
+    if time < now or time - stalled_at >= 50ms { break }
+    now = time
+    make(edit later, call, now)
+  }
+
+  proof_only(later.has_same_costs(job))
+}

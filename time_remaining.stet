@@ -452,6 +452,14 @@ pub spec fn Job.has_stalled_by(self, now: MonotonicTime) -> Bool {
   @waited(now) > @options.stall_limit and not @every_item_is_done()
 }
 
+// The latest time that the job's clock has been given.
+pub spec fn Job.latest(self) -> MonotonicTime { @stopwatch.latest }
+
+// How much more working time has to pass before a report is timed, if this is positive.
+pub spec fn Job.backlog_left_at(self, now: MonotonicTime) -> Duration {
+  if @every_item_is_done() { @backlog_left } else { @backlog_left - @waited(now) }
+}
+
 // Whether the job's clock stands at start, with so_far of waiting that grows unless it's paused.
 spec fn Job.is_waiting_from(self, start: MonotonicTime, so_far: Duration) -> Bool {
   @stopwatch.latest == start and every now: MonotonicTime {

@@ -313,10 +313,13 @@ type BatchSize = Int where 1 <= it <= 20
 
 // Every item takes a second, and each batch is reported when it ends. A job that's paused hears of
 // one item before it resumes, and one that's complete only hears of a batch as it's reported.
+// In a batch that follows an upset, the items at some positions are skipped.
 test "nothing that upsets a job makes its work look quicker than it is" (
   batches: List<(Upset, BatchSize)>,
   lag_us: Lag,
+  positions: List<BatchSize>,
 ) {
+  skipped: List<BatchSize> = if each(false, true) { positions } else { [] }
   var now = MonotonicTime.distant_past(), done = 0
   total = Work { items: 1 << 40 }
   var job = Job([Stage { name: "copy", total }], now)
@@ -330,9 +333,14 @@ test "nothing that upsets a job makes its work look quicker than it is" (
 
     now += size * 1s
     job.revise("copy", total, now)
-    for _ in 0..size {
+    for position in 1..=size {
       now += lag_us * 1us
-      job.report("copy", Work { items: 1 }, now)
+      if upset != :calm and skipped.any(other => other == position) {
+        job.skip("copy", Work { items: 1 }, now)
+      } else {
+        job.report("copy", Work { items: 1 }, now)
+      }
+
       job.resume(now)
     }
 
