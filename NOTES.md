@@ -19,6 +19,7 @@ None.
 13. A skip never changes what an item or a unit is estimated to cost.
 14. Skipped and reported work together never exceed what I declared.
 15. In a steady job, no single late report, pause or outage puts the fraction far ahead of the truth, and nor does reporting a file in two calls.
+16. No outage makes its backlog look quick, whether or not I skip.
 
 ## Other rules
 - A stage is finished when its total is closed and its items are done, even if some of its declared units never came. A job with no items and no open total is complete. Revising or opening a total can reopen a complete job.
@@ -33,7 +34,7 @@ None.
 - Skipped work is part of the time that a stage takes for its weight, at what it would have cost, so skipping in one stage doesn't make another look quick. If none of a stage's units were timed, those that it skips outside a pause once it expects no more items are left out, so that the job stays warmed up.
 - An empty report or skip isn't progress, and nor is revising, opening or closing a total.
 - Work that's reported during a pause is counted but not timed, and the working time since the report before it is dropped too.
-- Skipped work counts as done, and as progress, but is never timed. The working time since the report or skip before it is dropped, and the next report is timed from the skip. During a pause, a skip is just like a report.
+- Skipped work counts as done, and as progress, but is never timed. The working time since the report or skip before it is dropped, and the next report is timed from the skip, however soon it comes, unless it's in the 50 ms below. During a pause, a skip is just like a report.
 - A skipped item isn't taken to be the one that's under way, so pieces that were timed before it go with the next item that's reported.
 - Reports that come within a twentieth of the wait for the one before them arrive together, and share its time. So an item may be reported just before its units, or a batch in many calls.
 - Times that agree to the microsecond aren't taken to be any more exact than that, in deciding whether they clearly separate the costs.
@@ -41,7 +42,7 @@ None.
 - If an item's first or last piece is reported but goes untimed, its other end is left out of the costs too, and only the pieces between them count. Until some item's start has been timed, an item may then cost up to the stall limit. Neither holds for the first piece of a closed total's last item, since no other item will pay that overhead.
 - A stall ends with a report or a skip, even one in a later pause, or with a revision that leaves the job complete or waiting. The wait for `warm_up` outlasts any pause, wait for work, completion and reopening that follow.
 - The time that a job spends complete or waiting for work is treated as a pause, and the working time since its last report or skip is dropped too.
-- Work that's reported within 50 ms of working time after a stall, a reopening or a report in a pause isn't timed either, since it was probably done in the time that was dropped. Waiting for work neither starts those 50 ms nor uses them up. A skip outside a pause ends them, and doesn't start them even if it ends a stall.
+- Work that's reported within 50 ms of working time after a stall, a reopening or a report in a pause isn't timed either, since it was probably done in the time that was dropped. Waiting for work neither starts those 50 ms nor uses them up. A skip doesn't end them, and one that ends a stall starts them.
 - Between reports, the low end of the range counts down to zero, and the high end stays. "At least" counts down too. Nothing counts down while the job waits for work.
 - A waiting job is never offered "at least", even if another of its open totals has a standing guess.
 - A time that's earlier than that of the latest progress, pause or resume, or revision of a complete or waiting job, counts as that time.

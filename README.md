@@ -108,6 +108,7 @@ fn main() {
 - A job that has warmed up is offered its time straight after a skip, unless the skip ends a stall. Then it warms up again, as after any stall.
 - **The time left supposes that nothing more will be skipped.** A job that goes on skipping, as this one does, may finish well before its range.
 - **Work that was under way during a skip looks quicker than it was.** The working time since the report or skip before it is dropped, and the next report is timed from the skip, in any stage. So report what you've done before you skip.
+- A skip doesn't make a backlog look quick. Work that's reported within 50 ms of working time after a stall, a reopening or a report in a pause goes untimed, whatever is skipped.
 - Units may be skipped without their item. If you did any of an item's work, skip only its other units, and report the item, so that its overhead is learned.
 - During a pause, a skip is just like a report.
 
@@ -166,7 +167,8 @@ A wide range means that the work so far says little about what's left, as when o
 - However long you pause, the next report leaves the costs as if there had been no pause. That's for a pause in which nothing is reported or skipped.
 - However long an unpaused job waits for work, the first report after more is declared leaves the same costs. For both pauses and waits, later reports are only tested.
 - A skip adds no timed work, and one in a pause is just like a report.
-- A report that directly follows a skip is charged exactly the time since the skip, if the job isn't paused or stalled and still had items to do.
+- A report that directly follows a skip is charged exactly the time since the skip, if the job isn't paused or stalled, still had items to do, and has no backlog's 50 ms left to run. When those run out is only tested.
+- No call in the 50 ms after a stall changes a cost, whatever is skipped. That's for calls whose times are in order. The same after a reopening or a report in a pause is only tested.
 
 **The time left**
 - A job is called stalled exactly when it has run for longer than your `stall_limit` without advancing, unless it's complete, waiting or paused. Pauses don't count, and the clock starts again when a job with nothing to do is given work.
@@ -197,6 +199,6 @@ The claims are on Job's methods in time_remaining.stet, and those about several 
 - That the range stretches when a job speeds up or slows down, even among files that are sorted by size, and how a stage is estimated from its weight.
 - That exact costs are never ruled out, and the fraction never runs ahead, whichever pieces of files go untimed in pauses and outages.
 - That in a steady job, no single late report puts the fraction more than 0.1 ahead of the work that's done, and nor does reporting files in two calls.
-- That no outage, pause or reopening makes a batch of work look quicker than it was, if nothing is skipped, and that no pause or time spent complete restarts the warm-up.
+- That no outage, pause or reopening makes a backlog of work look quicker than it was, and that no pause or time spent complete restarts the warm-up.
 - That the two costs are separated correctly, even partway through an item or when a batch takes many calls, and that a stage's fraction is the lowest that they allow.
 - That no cost is NaN or infinite, and that the checks above never fail, on generated sizes, times and options.

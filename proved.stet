@@ -109,8 +109,8 @@ pub fn outage_changes_no_cost(
   proof_only(after.has_same_costs(before))
 }
 
-// A report is charged just the time since the skip before it, however short, unless that's a stall
-// or the skip left nothing to do.
+// Outside a backlog, a report is charged just the time since the skip before it, however short,
+// unless that's a stall or the skip left nothing to do.
 pub fn report_is_timed_from_skip(
   job: Job,
   stage: Str,
@@ -122,6 +122,12 @@ pub fn report_is_timed_from_skip(
 ) -> ProofOnly<Bool> {
   proved require job.is_running_at(skipped_at)
   proved require reported_at - skipped_at <= job.stall_limit()
+  proved require if job.has_stalled_by(skipped_at) {
+    reported_at - skipped_at >= 50ms
+  } else {
+    job.backlog_left_at(reported_at) <= 0s
+  }
+
   require skipped_at <= reported_at, not skipped.is_empty(), not finished.is_empty()
 
   claim result

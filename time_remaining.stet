@@ -160,13 +160,12 @@ pub fn Job.report(edit self, stage: Str, finished: Work, now: MonotonicTime) fai
   // a look at every stage.
   is_idle = found.is_caught_up() and @is_idle()
   elapsed = if is_idle { 0s } else { @stopwatch.working_time(now) }
-  ends_stall = elapsed > @options.stall_limit
-  drops_time = @stopwatch.is_paused or ends_stall
+  drops_time = @stopwatch.is_paused or elapsed > @options.stall_limit
 
   // Some of a backlog was done in the time that was dropped, so it would make the stage look fast.
   is_timed = not is_idle and not drops_time and elapsed >= @backlog_left
-  @backlog_left = if drops_time { backlog_span } else { max(@backlog_left - elapsed, 0s) }
-  if ends_stall { @timed_before_stall = @timed }
+  @end_silence(elapsed)
+  if @stopwatch.is_paused { @backlog_left = backlog_span }
 
   if is_timed {
     @stages[stage].advance(finished, elapsed, @timed)
@@ -208,14 +207,24 @@ pub fn Job.skip(edit self, stage: Str, skipped: Work, now: MonotonicTime) fails 
 
   if @stopwatch.is_paused { return @report(stage, skipped, now) }
 
-  _ = @stage_with_room(stage, skipped)
+  found = @stage_with_room(stage, skipped)
   if skipped.is_empty() { return }
 
-  ends_stall = @stopwatch.working_time(now) > @options.stall_limit and not @is_idle()
-  if ends_stall { @timed_before_stall = @timed }
-  @backlog_left = 0s  // The next report is timed, however soon it comes.
+  is_idle = found.is_caught_up() and @is_idle()
+  if not is_idle { @end_silence(@stopwatch.working_time(now)) }
   @stages[stage].skip(skipped)
   @stopwatch.mark_advance(now)
+}
+
+// Accounts for the working time since the job last advanced. A stall restarts the warm-up, and may
+// have left a backlog.
+fn Job.end_silence(edit self, elapsed: Duration) {
+  if elapsed > @options.stall_limit {
+    @timed_before_stall = @timed
+    @backlog_left = backlog_span
+  } else {
+    @backlog_left = max(@backlog_left - elapsed, 0s)
+  }
 }
 
 fn Job.stage_with_room(self, stage: Str, more: Work) -> read Progress fails Refusal {
@@ -263,10 +272,7 @@ pub fn Job.revise(edit self, stage: Str, total: Work, now: MonotonicTime) fails 
     if was_complete { @backlog_left = backlog_span }
   } else if found.is_caught_up() and @is_idle() {
     // This ends any stall, which still counts when more work comes.
-    elapsed = @stopwatch.working_time(now)
-    ends_stall = elapsed > @options.stall_limit
-    @backlog_left = if ends_stall { backlog_span } else { max(@backlog_left - elapsed, 0s) }
-    if ends_stall { @timed_before_stall = @timed }
+    @end_silence(@stopwatch.working_time(now))
   }
 }
 

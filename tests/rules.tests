@@ -112,7 +112,7 @@ data Model {
   is_paused: Bool = false,
   since_advance: Duration = 0s,
   unexcused: Duration = 0s,      // The part of since_advance when it had work, and wasn't paused.
-  since_drop: Duration = 8760h,  // The working time since a drop that no skip has followed.
+  since_drop: Duration = 8760h,  // The working time since a stall, reopening or report in a pause.
   timed_since_stall: Duration = 8760h,
 }
 
@@ -191,7 +191,7 @@ fn Model.make(edit self, call: Call) -> Bool {
 
       if units != :zero and stage.done.items < stage.goal().items { stage.needs_unit_cost = true }
       stage.done = done
-      @since_drop = 8760h
+      if @unexcused > @setting.stall_limit { @since_drop = 0s }
       @since_advance = 0s
       @unexcused = 0s
     }

@@ -126,10 +126,10 @@ test "units that are skipped during a long wait for work end no stall" {
 
 type Upset = late_skip | late_report | report_in_pause | reopening
 
-test "the report after a skip is timed from it, even just after an upset" {
+test "after an upset, a report is only timed from the skip before it once 50 ms have passed" {
   var job = copy_job(100)
   match each(Upset.all) {
-    :late_skip => {}
+    :late_skip => job.skip("copy", item, at(1h))
     :late_report => job.report("copy", item, at(1h))
     :report_in_pause => {
       job.pause(at(0s))
@@ -144,6 +144,11 @@ test "the report after a skip is timed from it, even just after an upset" {
 
   job.skip("copy", item, at(1h + 5ms))
   job.report("copy", item, at(1h + 15ms))
+  job.skip("copy", item, at(1h + 40ms))
+  var early = copy job
+  early.report("copy", item, at(1h + 50ms - 1us))
+  expect early.costs("copy") is none
+  job.report("copy", item, at(1h + 50ms))
   expect item_costs(job, 0.01)
 }
 
