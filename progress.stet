@@ -84,6 +84,7 @@ pub fn Progress.advance(edit self, work: Work, elapsed: Elapsed, timed_before: E
   require not work.is_empty(), work.fits_in(@left())
 
   claim @follows(old self)
+  claim @meter.timed == old @meter.timed + elapsed
 
   if @untimed.has_item_end { @meter.give_up_on_item() }
   if @untimed.start_gap is some(gap) { @meter.join_item(gap) }

@@ -46,14 +46,30 @@ pub fn wait_is_cut_out(
   var prompt = copy job, delayed = copy job
   prompt.revise(stage, total, found_at) catch _ {}
   delayed.revise(stage, total, found_late_at) catch _ {}
-  prove delayed.has_same_stages(prompt)
-
   reported_early_at = reported_at - (found_late_at - found_at)
-  prove prompt.every_item_is_done()
-    or delayed.waited(reported_at) == prompt.waited(reported_early_at)
-  prompt.report(reporter, finished, reported_early_at) catch _ {}
-  delayed.report(reporter, finished, reported_at) catch _ {}
-  proof_only(delayed.has_same_stages(prompt))
+  reports_alike(prompt, reported_early_at, delayed, reported_at, reporter, finished)
+}
+
+// A report goes by the working time since the last one, and not by what the clock says.
+fn reports_alike(
+  job: Job,
+  now: MonotonicTime,
+  other_job: Job,
+  other_now: MonotonicTime,
+  stage: Str,
+  finished: Work,
+) -> ProofOnly<Bool> {
+  proved require job.has_same_stages(other_job) and job.stall_limit() == other_job.stall_limit()
+  proved require not job.is_paused() and not other_job.is_paused()
+  proved require job.backlog_left_at(now) == other_job.backlog_left_at(other_now)
+  proved require job.every_item_is_done() or job.waited(now) == other_job.waited(other_now)
+
+  claim result
+
+  var one = copy job, other = copy other_job
+  one.report(stage, finished, now) catch _ {}
+  other.report(stage, finished, other_now) catch _ {}
+  proof_only(one.has_same_stages(other))
 }
 
 // A job that goes quiet after a report is stalled just when its running time, on both sides of a
