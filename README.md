@@ -141,7 +141,7 @@ A Job is a plain value that never reads the clock. Its memory doesn't grow with 
 - Stages share one timeline, and their times add up. They may take turns in any order, and each report is charged the time since the job's previous report or skip. Work that runs side by side all the way, such as reading and writing the same bytes, is best declared as one stage.
 - A stage's time is guessed from its weight until its timed reports span `warm_up`. The span includes other stages' timed work, so a quick stage that takes turns with a slow one soon predicts its own time. It goes on resting on its weight if it has been charged no time at all, or if it has units left and none were timed.
 - No range foresees a change of speed. After one, it stretches to cover both the average pace and the recent one, within the limit below.
-- **With several workers, declare one stage, and have each report its large files in pieces** as it goes, at least once a second, with the item in the last. A file that's reported whole is charged only the time since any worker's last report, which says little about its cost, so the range stays wide. Either way, the range supposes that the workers all stay busy, and runs low if a few are left with the last large files.
+- **With several workers, declare one stage, and have each report its large files in pieces** as it goes, with the item in the last. A file that's reported whole is charged only the time since any worker's last report, which says little about its cost, so the range stays wide. Either way, the range supposes that the workers all stay busy, and runs low if a few are left with the last large files.
 
 ## When the costs are in doubt
 A wide range means that the work so far says little about what's left, as when only large files have been copied and only tiny ones remain. It narrows once both kinds have been seen. Meanwhile the fraction is the lowest that the costs allow.
@@ -168,7 +168,7 @@ A wide range means that the work so far says little about what's left, as when o
 - However long an unpaused job waits for work, the first report after more is declared leaves the same costs. For both pauses and waits, later reports are only tested.
 - A skip adds no timed work, and one in a pause is just like a report.
 - A report that directly follows a skip is charged exactly the time since the skip, if the job isn't paused or stalled, still had items to do, and has no backlog's 50 ms left to run. When those run out is only tested.
-- No call in the 50 ms after a stall changes a cost, whatever is skipped. That's for calls whose times are in order. The same after a reopening or a report in a pause is only tested.
+- If a running job is stalled, no call in the next 50 ms changes a cost, whatever is skipped. That's for calls whose times are in order. The same after a reopening or a report in a pause is only tested.
 
 **The time left**
 - A job is called stalled exactly when it has run for longer than your `stall_limit` without advancing, unless it's complete, waiting or paused. Pauses don't count, and the clock starts again when a job with nothing to do is given work.
@@ -197,8 +197,8 @@ The claims are on Job's methods in time_remaining.stet, and those about several 
 - That it's as reliable for a two-stage backup with pauses, outages and revisions, leaving out the warm-up after each outage. It's as narrow too if the stages take turns, and typically within a factor of 3 if one follows the other.
 - That it holds the truth nine times in ten with two to eight workers that report whole files, for three orders of files.
 - That the range stretches when a job speeds up or slows down, even among files that are sorted by size, and how a stage is estimated from its weight.
-- That exact costs are never ruled out, and the fraction never runs ahead, whichever pieces of files go untimed in pauses and outages.
-- That in a steady job, no single late report puts the fraction more than 0.1 ahead of the work that's done, and nor does reporting files in two calls.
+- That exact costs are never ruled out, and the fraction never runs ahead, whichever pieces of files go untimed in pauses and outages. That leaves out the high end, if the job's very first piece went untimed.
+- That in a steady job, no single late report puts the fraction more than 0.1 ahead of the work that's done, and nor does reporting files in two calls. No fraction foresees the delay itself.
 - That no outage, pause or reopening makes a backlog of work look quicker than it was, and that no pause or time spent complete restarts the warm-up.
 - That the two costs are separated correctly, even partway through an item or when a batch takes many calls, and that a stage's fraction is the lowest that they allow.
 - That no cost is NaN or infinite, and that the checks above never fail, on generated sizes, times and options.

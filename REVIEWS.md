@@ -1,4 +1,5 @@
 # Reviews
+The bugs in both reviews have since been fixed, and their main inputs are in tests/doubts.tests. Of the points that were left to the owner, a backlog that begins with a skip has been fixed, and the rest are to stay as they are.
 
 ## 2027-01-07, at d615a29
 Every job here has the default options, and one stage with a closed total unless it says otherwise.
