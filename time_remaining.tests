@@ -1,8 +1,4 @@
-fn at(offset: Duration) -> MonotonicTime { MonotonicTime.distant_past() + offset }
-
-fn copy_job(items: Int, units: Int, options: Options = Options {}) -> Job {
-  Job([Stage { name: "copy", total: Work { items, units } }], at(0s), options)
-}
+import ./tests/helpers { at, copy_job, item_costs, offers_range, predicts, steady_job }
 
 test "a job is complete when the items of every stage are done" {
   var job = Job(
@@ -112,18 +108,6 @@ test "a report that arrives out of order counts at the latest time" {
   expect job.outlook(at(41s)) == :stalled(31s)
 }
 
-// Has done 10 of its 100 items, at one a second.
-fn steady_job() -> Job {
-  var job = copy_job(100, 0)
-  for second in 1..=10 { job.report("copy", Work { items: 1 }, at(second * 1s)) }
-  job
-}
-
-fn Job.item_costs(self, stage: Str, seconds: F64) -> Bool {
-  Seconds { low, high } = @costs(stage)?.per_item else return false
-  low.is_near(seconds, 1e-9) and high.is_near(seconds, 1e-9)
-}
-
 test "each stage is charged for the time before its own reports" {
   total = Work { items: 100 }
   var job = Job([Stage { name: "copy", total }, Stage { name: "verify", total }], at(0s))
@@ -133,7 +117,7 @@ test "each stage is charged for the time before its own reports" {
     job.report("verify", Work { items: 1 }, at(round * 4s + 4s))
   }
 
-  expect job.item_costs("copy", 3.0) and job.item_costs("verify", 1.0)
+  expect item_costs(job, 3.0) and item_costs(job, 1.0, "verify")
 }
 
 test "a pause in the middle of an item doesn't change its cost" {
@@ -142,7 +126,7 @@ test "a pause in the middle of an item doesn't change its cost" {
   job.pause(at(10.4s))
   job.resume(at(10.4s + pause))
   job.report("copy", Work { items: 1 }, at(11s + pause))
-  expect job.item_costs("copy", 1.0)
+  expect item_costs(job, 1.0)
 }
 
 test "work that's reported during a pause is counted, but not timed" {
@@ -152,13 +136,13 @@ test "work that's reported during a pause is counted, but not timed" {
   expect job.outlook(at(1m)) == :paused
   job.resume(at(2m))
   job.report("copy", Work { items: 1 }, at(2m + 1s))
-  expect job.done("copy") == Work { items: 61 } and job.item_costs("copy", 1.0)
+  expect job.done("copy") == Work { items: 61 } and item_costs(job, 1.0)
 }
 
 test "outages don't change the speed" {
   var job = steady_job()
   for time in [1h, 1h + 1s, 2h] { job.report("copy", Work { items: 1 }, at(time)) }
-  expect job.item_costs("copy", 1.0)
+  expect item_costs(job, 1.0)
 }
 
 test "a batch that ends an outage isn't taken to have cost nothing" {
@@ -169,7 +153,7 @@ test "a batch that ends an outage isn't taken to have cost nothing" {
 
   expect job.outlook(at(111s)) == :warming_up
   job.report("copy", Work { items: 30 }, at(113s))
-  expect job.predicts(114s, 77s, 1.2)
+  expect predicts(job, 114s, 77s, 1.2)
 }
 
 test "reports are timed again 50 ms after an outage, however close together they come" {
@@ -177,7 +161,7 @@ test "reports are timed again 50 ms after an outage, however close together they
   for tick in 0..50 { job.report("copy", Work { items: 1 }, at(1h + tick * 1ms)) }
   expect job.costs("copy") is none
   job.report("copy", Work { items: 1 }, at(1h + 50ms))
-  expect job.item_costs("copy", 0.001)
+  expect item_costs(job, 0.001)
 }
 
 test "files that are declared just as they're reported aren't taken to have cost nothing" {
@@ -188,7 +172,7 @@ test "files that are declared just as they're reported aren't taken to have cost
     job.report("copy", Work { items: 1 }, at(items * 1s + 1us))
   }
 
-  expect job.item_costs("copy", 1.0)
+  expect item_costs(job, 1.0)
 }
 
 test "a report in a pause doesn't make the next outage count as work" {
@@ -197,7 +181,7 @@ test "a report in a pause doesn't make the next outage count as work" {
   job.report("copy", Work { items: 1 }, at(each(11s, 1h)))
   job.resume(at(1h))
   job.report("copy", Work { items: 1 }, at(2h))
-  expect job.item_costs("copy", 1.0)
+  expect item_costs(job, 1.0)
 }
 
 test "stalls on both sides of a report in a pause aren't timed" {
@@ -223,20 +207,6 @@ test "items that all outlast the stall limit are counted, but never timed" {
   for minute in 1..=3 { job.report("copy", Work { items: 1 }, at(minute * 1m)) }
   expect job.done("copy") == Work { items: 3 } and job.costs("copy") is none
   expect job.outlook(at(3m)) == :warming_up
-}
-
-// Whether the range holds the true time, and neither end is further from it than the factor.
-fn Job.predicts(self, now: Duration, truth: Duration, factor: F64) -> Bool {
-  :time_left(left) = @outlook(at(now)) else return false
-  left.low <= truth <= left.high
-    and left.low.float_seconds() * factor >= truth.float_seconds()
-    and left.high.float_seconds() <= truth.float_seconds() * factor
-}
-
-// Whether the range runs from low to high, to within 10 ms.
-fn Job.offers(self, now: Duration, low: Duration, high: Duration) -> Bool {
-  :time_left(left) = @outlook(at(now)) else return false
-  -10ms <= left.low - low <= 10ms and -10ms <= left.high - high <= 10ms
 }
 
 test "a job warms up until enough work has been timed" {
@@ -269,10 +239,10 @@ test "a caller's warm-up decides when a stage's own speed takes over from its we
   var job = Job(stages, at(0s), Options { warm_up })
   job.report("scan", total, at(25s))
   job.report("copy", Work { items: 96 }, at(25s + warm_up - 1us))
-  expect job.offers(25s + warm_up, 500ms, 2s)
+  expect offers_range(job, 25s + warm_up, 500ms, 2s)
 
   job.report("copy", Work { items: 1 }, at(25s + warm_up))
-  expect job.predicts(25s + warm_up, warm_up * 3 / 97, 1.7)
+  expect predicts(job, 25s + warm_up, warm_up * 3 / 97, 1.7)
 }
 
 test "a caller's stall limit decides when a job is stalled, and which reports are timed" {
@@ -282,7 +252,7 @@ test "a caller's stall limit decides when a job is stalled, and which reports ar
   expect job.outlook(at(stall_limit * 2)) is :time_left(_)
   expect job.outlook(at(stall_limit * 2 + 1us)) == :stalled(stall_limit + 1us)
   job.report("copy", Work { items: 1 }, at(stall_limit * 2 + 1us))
-  expect job.item_costs("copy", stall_limit.float_seconds())
+  expect item_costs(job, stall_limit.float_seconds())
 }
 
 test "two outages in a row aren't taken for slow work" {
@@ -291,7 +261,7 @@ test "two outages in a row aren't taken for slow work" {
   for second in 7210..=7220 { job.report("copy", Work { items: 1 }, at(second * 1s)) }
   :time_left(left) = job.outlook(at(7220s)) else panic("the job has warmed up")
   expect left.low <= 78s <= left.high < 100s
-  expect job.item_costs("copy", 1.0)
+  expect item_costs(job, 1.0)
 }
 
 test "after outages, a job warms up again" {
@@ -302,7 +272,7 @@ test "after outages, a job warms up again" {
   }
 
   job.report("copy", Work { items: 1 }, at(7212s))
-  expect job.predicts(7212s, 86s, 1.2)
+  expect predicts(job, 7212s, 86s, 1.2)
 }
 
 test "items that come to outlast the stall limit aren't offered the old speed" {
@@ -347,7 +317,7 @@ test "a job only warms up again if its silence was over the stall limit" {
   expect on_time.costs("copy") is some(costs) and costs.per_item.low.is_near(40.0 / 11.0, 1e-9)
 
   late.report("copy", Work { items: 1 }, at(40.001s))
-  expect late.outlook(at(40.001s)) == :warming_up and late.item_costs("copy", 1.0)
+  expect late.outlook(at(40.001s)) == :warming_up and item_costs(late, 1.0)
 }
 
 test "a job warms up again after a stall that ends in a pause, but not after the pause alone" {
@@ -362,7 +332,7 @@ test "a job warms up again after a stall that ends in a pause, but not after the
     job.report("copy", Work { items: 1 }, at(time + 1s))
   }
 
-  expect job.predicts(54s, 87s, 1.2)
+  expect predicts(job, 54s, 87s, 1.2)
 }
 
 test "a job warms up again after a stall that a revision ends, but not after being complete" {
@@ -377,14 +347,14 @@ test "a job warms up again after a stall that a revision ends, but not after bei
   expect if has_stalled { outlook == :warming_up } else { outlook is :time_left(_) }
 
   job.report("copy", Work { items: 1 }, at(1h + 2s))
-  expect job.predicts(1h + 2s, 88s, 1.2)
+  expect predicts(job, 1h + 2s, 88s, 1.2)
 }
 
 test "a steady job gets a narrow range, which follows its totals" {
   var job = steady_job()
-  expect job.predicts(10s, 90s, 1.21)
+  expect predicts(job, 10s, 90s, 1.21)
   job.revise("copy", Work { items: 1010 }, at(10s))
-  expect job.predicts(10s, 1000s, 1.21)
+  expect predicts(job, 10s, 1000s, 1.21)
 }
 
 test "many tiny files are predicted to take longer than their bytes suggest" {
@@ -396,7 +366,7 @@ test "many tiny files are predicted to take longer than their bytes suggest" {
     job.report("copy", Work { items: 1, units: megabytes * 1_000_000 }, at(now))
   }
 
-  expect job.predicts(now, 201s, 1.2)
+  expect predicts(job, now, 201s, 1.2)
 }
 
 test "a file and its bytes may be reported in two calls, a moment apart" {
@@ -408,13 +378,13 @@ test "a file and its bytes may be reported in two calls, a moment apart" {
     job.report("copy", Work { units: megabytes * 1_000_000 }, at(now + 1us))
   }
 
-  expect job.predicts(now, 201s, 1.2)
+  expect predicts(job, now, 201s, 1.2)
 }
 
 test "a single large file is predicted before any item is done" {
   var job = copy_job(1, 1000)
   for tick in 1..=100 { job.report("copy", Work { units: 1 }, at(tick * 100ms)) }
-  expect job.predicts(10s, 90s, 1.2)
+  expect predicts(job, 10s, 90s, 1.2)
 }
 
 test "a download's slow start is its overhead, and isn't charged to its bytes" {
@@ -440,27 +410,27 @@ test "what empty files have cost isn't forgotten while a stage's bytes are still
   var job = Job(stages, at(0s))
   job.report("scan", Work { items: 1 }, at(3s))
   for i in 1..=500 { job.report("copy", Work { items: 1 }, at(3s + i * 1s)) }
-  expect job.predicts(503s, 500s, 1.2)
+  expect predicts(job, 503s, 500s, 1.2)
 }
 
 test "a stage that hasn't started is predicted from its weight, and later from its own speed" {
   total = Work { items: 100 }
   var job = Job([Stage { name: "scan", total }, Stage { name: "copy", total, weight: 5 }], at(0s))
   for tick in 1..=100 { job.report("scan", Work { items: 1 }, at(tick * 100ms)) }
-  expect job.predicts(10s, 50s, 2.01)
+  expect predicts(job, 10s, 50s, 2.01)
   for tick in 1..=20 { job.report("copy", Work { items: 1 }, at(10s + tick * 3s)) }
-  expect job.predicts(70s, 240s, 1.2)
+  expect predicts(job, 70s, 240s, 1.2)
 }
 
 test "a stage that's predicted from its weight is only given time for the part that's left" {
   total = Work { items: 100 }
   var job = Job([Stage { name: "scan", total }, Stage { name: "copy", total, weight: 4 }], at(0s))
   job.report("scan", total, at(10s))
-  expect job.offers(10s, 20s, 80s)
+  expect offers_range(job, 10s, 20s, 80s)
 
   // This is too quick to warm the stage up, so its weight is still all that there is to go by.
   job.report("copy", Work { items: 75 }, at(11s))
-  expect job.offers(11s, 5s, 20s)
+  expect offers_range(job, 11s, 5s, 20s)
 }
 
 test "a stage that's under way lends its whole time, done and left, to one that hasn't started" {
@@ -470,7 +440,7 @@ test "a stage that's under way lends its whole time, done and left, to one that 
   for tick in 1..=50 { job.report("scan", Work { items: 1 }, at(tick * 100ms)) }
 
   // The scan has taken 5s, and has 5s left, give or take a factor of 1.12.
-  expect job.offers(5s, 477.68s, 2125.6s)
+  expect offers_range(job, 5s, 477.68s, 2125.6s)
 }
 
 test "a quick stage that takes turns with a slow one predicts its own time" {
@@ -479,7 +449,7 @@ test "a quick stage that takes turns with a slow one predicts its own time" {
   for round in 1..=90 {
     job.report("copy", Work { items: 1 }, at(round * 1s - 10ms))
     job.report("stamp", Work { items: 1 }, at(round * 1s))
-    if round == 3 { expect job.predicts(3s, 97s, 1.5) }
+    if round == 3 { expect predicts(job, 3s, 97s, 1.5) }
   }
 
   expect job.outlook(at(90s)) is :time_left(left) and left.low <= 10s <= left.high < 13s
@@ -494,7 +464,7 @@ test "a quick stage that follows a slow one still rests on its weight" {
   var job = Job(stages, at(0s))
   for second in 1..=10 { job.report("scan", Work { items: 1 }, at(second * 1s)) }
   for tick in 1..=100 { job.report("copy", Work { items: 1 }, at(10s + tick * 1ms)) }
-  expect job.offers(10.1s, 4.5s, 18s)
+  expect offers_range(job, 10.1s, 4.5s, 18s)
 }
 
 test "however long its span, a stage rests on its weight if it has no time or no timed units" {
@@ -511,7 +481,7 @@ test "however long its span, a stage rests on its weight if it has no time or no
     job.report("stamp", Work { items: 1 }, at(now))
   }
 
-  expect job.offers(now, high / 4, high)
+  expect offers_range(job, now, high / 4, high)
 }
 
 test "a quick stage predicts its own time, even if the slow one has none to lend" {
@@ -527,7 +497,7 @@ test "a quick stage predicts its own time, even if the slow one has none to lend
     job.report("stamp", Work { items: 1 }, at(1h + round * 1s))
   }
 
-  expect job.predicts(1h + 10s, 1s, 1.21)
+  expect predicts(job, 1h + 10s, 1s, 1.21)
 }
 
 test "a stage that finished without being timed doesn't make the others look quick" {
@@ -535,7 +505,7 @@ test "a stage that finished without being timed doesn't make the others look qui
   var job = Job(["scan", "copy", "verify"].map(name => Stage { name, total }), at(0s))
   job.report("scan", total, at(1h))  // This ends an outage.
   job.report("copy", total, at(1h + 10s))
-  expect job.offers(1h + 10s, 5s, 20s)
+  expect offers_range(job, 1h + 10s, 5s, 20s)
 }
 
 test "a stage whose bytes were never timed doesn't make the others look quick" {
@@ -552,7 +522,7 @@ test "a stage whose bytes were never timed still predicts its own empty files" {
   var job = copy_job(101, 1000)
   job.report("copy", Work { items: 1, units: 1000 }, at(1h))  // This ends an outage.
   for second in 1..=10 { job.report("copy", Work { items: 1 }, at(1h + second * 1s)) }
-  expect job.predicts(1h + 10s, 90s, 1.21)
+  expect predicts(job, 1h + 10s, 90s, 1.21)
 }
 
 test "units that never came leave no time or fraction to a finished stage" {
@@ -563,7 +533,7 @@ test "units that never came leave no time or fraction to a finished stage" {
 
   var job = Job(stages, at(0s))
   job.report("copy", Work { items: 2, units: 100 }, at(10s))
-  expect job.fraction() == 0.5 and job.offers(10s, 5s, 20s)
+  expect job.fraction() == 0.5 and offers_range(job, 10s, 5s, 20s)
 }
 
 test "the range stretches to cover a change of speed, either way" {
@@ -573,20 +543,20 @@ test "the range stretches to cover a change of speed, either way" {
   for i in 1..=300 { job.report("copy", Work { items: 1 }, at(180s + i * gap)) }
 
   now = 180s + 300 * gap
-  expect job.predicts(now, 100 * gap, 4.0)
-  expect job.predicts(now, now / 9, 4.0)  // This is at the average pace.
+  expect predicts(job, now, 100 * gap, 4.0)
+  expect predicts(job, now, now / 9, 4.0)  // This is at the average pace.
 }
 
 test "between reports, the low end counts down and the high end stays" {
   job = steady_job()
   :time_left(first) = job.outlook(at(10s)) else panic("the job has warmed up")
-  expect job.offers(17s, first.low - 7s, first.high)
+  expect offers_range(job, 17s, first.low - 7s, first.high)
 }
 
 test "stages that are each too short to warm up still add up to an estimate" {
   var job = Job(List.filled_by(10, i => Stage { name: "{i}", total: Work { items: 1 } }), at(0s))
   for i in 0..4 { job.report("{i}", Work { items: 1 }, at((i + 1) * 1s)) }
-  expect job.predicts(4s, 6s, 2.01)
+  expect predicts(job, 4s, 6s, 2.01)
 }
 
 test "an overdue job counts down to zero and no further, and then stalls" {
@@ -610,7 +580,7 @@ test "after a long pause, no time is offered until the job advances" {
   job.resume(at(1h))
   expect job.outlook(at(1h)) == :warming_up
   job.report("copy", Work { items: 1 }, at(1h + 1s))
-  expect job.predicts(1h + 1s, 89s, 1.2)
+  expect predicts(job, 1h + 1s, 89s, 1.2)
 }
 
 test "a job of the largest size gets the longest time" {

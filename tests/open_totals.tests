@@ -1,20 +1,6 @@
 // Follows jobs whose totals aren't known yet.
 import time_remaining { Job, Stage, Work }
-
-const item = Work { items: 1 }
-
-fn at(offset: Duration) -> MonotonicTime { MonotonicTime.distant_past() + offset }
-
-fn open_job(total: Work, guess: Work? = none) -> Job {
-  Job([Stage { name: "copy", total, openness: :open(guess) }], at(0s))
-}
-
-// Has done 10 items, at one a second.
-fn steady_job(items: Int, guess: Work? = none) -> Job {
-  var job = open_job(Work { items }, guess)
-  for second in 1..=10 { job.report("copy", item, at(second * 1s)) }
-  job
-}
+import ./helpers { at, copy_job, item, item_costs, offers_at_least, offers_range, steady_job }
 
 test "a job is only complete once its last open total is closed" {
   var job = Job(["scan", "copy"].map(name => Stage { name, total: item }), at(0s))
@@ -33,7 +19,7 @@ test "a job is only complete once its last open total is closed" {
 }
 
 test "an open stage's fraction stays where it was until it's closed" {
-  var job = steady_job(20)
+  var job = steady_job(20, :open(none))
   expect job.fraction() == 0.0
   job.close_total("copy")
   expect job.fraction() == 0.5
@@ -47,7 +33,7 @@ test "an open stage's fraction stays where it was until it's closed" {
 }
 
 test "opening a total takes a complete job just under 100%" {
-  var job = steady_job(10)
+  var job = steady_job(10, :open(none))
   job.close_total("copy")
   job.open_total("copy", none)
   expect not job.is_complete() and job.fraction() == 0.999999
@@ -68,7 +54,7 @@ test "a stage with no work joins the fraction at 0 whenever it's opened" {
 
 test "a refused opening or closing changes nothing" {
   guess: Work? = each(none, Work { items: 100 })
-  var job = steady_job(20, guess)
+  var job = steady_job(20, :open(guess))
   before = job
   expect job.open_total("copy", Work { units: 5 }) fails :units_without_items("copy")
   expect job.open_total("cpoy", none) fails :unknown_stage("cpoy")
@@ -78,19 +64,8 @@ test "a refused opening or closing changes nothing" {
   expect job.fraction() == before.fraction() and job.outlook(at(10s)) == before.outlook(at(10s))
 }
 
-fn item_costs(job: Job, seconds: F64) -> Bool {
-  cost = job.costs("copy")?.per_item else return false
-  cost.low.is_near(seconds, 1e-9) and cost.high.is_near(seconds, 1e-9)
-}
-
-fn rounds_to(time: Duration, rounded: Duration) -> Bool { -5ms <= time - rounded < 5ms }
-
-fn offers_at_least(job: Job, now: Duration, low: Duration) -> Bool {
-  job.outlook(at(now)) is :at_least(time) and rounds_to(time, low)
-}
-
 test "a job that has caught up waits for work, and never stalls" {
-  var job = steady_job(10)
+  var job = steady_job(10, :open(none))
   now = at(each(10s, 3600s))
   expect job.outlook(now) == :waiting_for_work and not job.is_complete()
   job.pause(now)
@@ -100,7 +75,7 @@ test "a job that has caught up waits for work, and never stalls" {
 }
 
 test "the clock starts again at the revision that brings more items" {
-  var job = steady_job(10)
+  var job = steady_job(10, :open(none))
   job.revise("copy", Work { items: 20 }, at(3600s))
   expect job.outlook(at(3600s)) == :warming_up
   expect job.outlook(at(3631s)) == :stalled(31s)
@@ -118,7 +93,7 @@ fn times_next_item(edit job: Job, found_at: Duration, length: Duration) -> Bool 
 }
 
 test "units that come while the job waits aren't timed, and the next item still is" {
-  var job = open_job(Work { items: 1, units: 10 })
+  var job = copy_job(1, 10, openness: :open(none))
   job.report("copy", Work { items: 1, units: 9 }, at(1s))
   before = job.costs("copy")
   job.report("copy", Work { units: 1 }, at(each(2s, 1h)))
@@ -129,7 +104,7 @@ test "units that come while the job waits aren't timed, and the next item still 
 type Upset = late_report | late_revision | report_in_pause | reopening
 
 test "the untimed 50 ms outlast a wait for work" {
-  var job = steady_job(11)
+  var job = steady_job(11, :open(none))
   match each(Upset.all) {
     :late_report => job.report("copy", item, at(50s))
     :late_revision => job.revise("copy", Work { items: 10 }, at(50s))
@@ -151,19 +126,14 @@ test "the untimed 50 ms outlast a wait for work" {
 }
 
 test "work on an item that's then withdrawn counts toward the untimed 50 ms" {
-  var job = steady_job(12)
+  var job = steady_job(12, :open(none))
   job.report("copy", item, at(50s))  // This ends a stall.
   job.revise("copy", Work { items: 11 }, at(51s))
   expect times_next_item(edit job, 52s, 1ms)
 }
 
-fn offers_range(job: Job, now: Duration, low: Duration, high: Duration) -> Bool {
-  :time_left(left) = job.outlook(at(now)) else return false
-  rounds_to(left.low, low) and rounds_to(left.high, high)
-}
-
 test "an open total gets the low end of the range that closing it would give" {
-  var job = open_job(Work { items: 20 })
+  var job = copy_job(20, openness: :open(none))
   job.report("copy", item, at(1s))
   expect job.outlook(at(1s)) == :warming_up
   for second in 2..=10 { job.report("copy", item, at(second * 1s)) }
@@ -173,14 +143,14 @@ test "an open total gets the low end of the range that closing it would give" {
 }
 
 test "the least time counts down to zero, and a pause withholds it" {
-  var job = steady_job(20)
+  var job = steady_job(20, :open(none))
   expect offers_at_least(job, 15s, 3.33s) and job.outlook(at(40s)) == :at_least(0s)
   job.pause(at(15s))
   expect job.outlook(at(15s)) == :paused
 }
 
 test "a stall withholds the least time until the job has warmed up again" {
-  var job = steady_job(20)
+  var job = steady_job(20, :open(none))
   expect job.outlook(at(41s)) == :stalled(31s)
   for time in [50s, 51s] {
     job.report("copy", item, at(time))
@@ -192,7 +162,7 @@ test "a stall withholds the least time until the job has warmed up again" {
 }
 
 test "the warm-up after a stall is still owed after a wait for work" {
-  var job = steady_job(11)
+  var job = steady_job(11, :open(none))
   if each(false, true) {
     job.report("copy", item, at(50s))
   } else {
@@ -233,7 +203,7 @@ test "an open stage that rests on its weight is only given time for the declared
 }
 
 test "a guess takes the total's place until as many items are declared" {
-  var job = steady_job(20, Work { items: 100 })
+  var job = steady_job(20, :open(Work { items: 100 }))
   expect job.fraction() == 0.1 and offers_range(job, 10s, 75s, 108s)
   expect job.report("copy", Work { items: 11 }, at(10s)) fails :exceeds_total("copy")
   job.revise("copy", Work { items: 99 }, at(10s))
@@ -248,11 +218,11 @@ test "a guess takes the total's place until as many items are declared" {
 }
 
 test "a job can't start with a guess of units but no items" {
-  expect open_job(item, Work { units: 5 }) fails :units_without_items("copy")
+  expect copy_job(1, openness: :open(Work { units: 5 })) fails :units_without_items("copy")
 }
 
 test "a new guess only moves the fraction back if it stands" {
-  var job = steady_job(50, Work { items: 100 })
+  var job = steady_job(50, :open(Work { items: 100 }))
   job.open_total("copy", Work { items: 200 })
   expect job.fraction() == 0.05
 
@@ -263,7 +233,7 @@ test "a new guess only moves the fraction back if it stands" {
 }
 
 test "a guess stands again if the total is revised below it" {
-  var job = steady_job(200, Work { items: 100 })
+  var job = steady_job(200, :open(Work { items: 100 }))
   expect job.fraction() == 0.0
   job.revise("copy", Work { items: 20 }, at(10s))
   expect job.fraction() == 0.1 and offers_range(job, 10s, 75s, 108s)
@@ -271,7 +241,7 @@ test "a guess stands again if the total is revised below it" {
 
 test "declared units that outgrow a guess add time, but don't move the fraction back" {
   guess = Work { items: 100, units: 1000 }
-  var job = open_job(Work { items: 20, units: 200 }, guess)
+  var job = copy_job(20, 200, openness: :open(guess))
   for second in 1..=10 {
     job.report("copy", Work { items: 1, units: 10 }, at(second * 1s))
   }
@@ -288,7 +258,7 @@ test "declared units that outgrow a guess add time, but don't move the fraction 
 }
 
 test "a job that finds and copies one tiny file at a time learns its costs" {
-  var job = open_job(Work {}, Work { items: 1000 })
+  var job = copy_job(0, openness: :open(Work { items: 1000 }))
   for items in 1..=300 {
     job.revise("copy", Work { items }, at(items * 15ms - 10ms))
     job.report("copy", item, at(items * 15ms))

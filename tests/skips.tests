@@ -1,33 +1,6 @@
 // Follows jobs that skip some of their work.
-import time_remaining { Job, Seconds, Stage, Work }
-
-const item = Work { items: 1 }
-
-fn at(offset: Duration) -> MonotonicTime { MonotonicTime.distant_past() + offset }
-
-fn copy_job(items: Int, units: Int = 0) -> Job {
-  Job([Stage { name: "copy", total: Work { items, units } }], at(0s))
-}
-
-// Has done 10 items, at one a second.
-fn steady_job(items: Int) -> Job {
-  var job = copy_job(items)
-  for second in 1..=10 { job.report("copy", item, at(second * 1s)) }
-  job
-}
-
-fn is_exactly(cost: Seconds?, seconds: F64) -> Bool {
-  cost is some(range) and range.low.is_near(seconds, 1e-9) and range.high.is_near(seconds, 1e-9)
-}
-
-fn item_costs(job: Job, seconds: F64) -> Bool { is_exactly(job.costs("copy")?.per_item, seconds) }
-
-fn rounds_to(time: Duration, rounded: Duration) -> Bool { -5ms <= time - rounded < 5ms }
-
-fn offers_range(job: Job, now: Duration, low: Duration, high: Duration) -> Bool {
-  :time_left(left) = job.outlook(at(now)) else return false
-  rounds_to(left.low, low) and rounds_to(left.high, high)
-}
+import time_remaining { Job, Stage, Work }
+import ./helpers { at, copy_job, is_exactly, item, item_costs, offers_range, steady_job }
 
 test "work that's skipped at the start is done, but adds nothing to the costs or the warm-up" {
   var job = copy_job(1000)
