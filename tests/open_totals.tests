@@ -239,6 +239,16 @@ test "a guess stands again if the total is revised below it" {
   expect job.fraction() == 0.1 and offers_range(job, 10s, 75s, 108s)
 }
 
+test "a finished stage that's opened keeps its fraction until a guess stands" {
+  var job = steady_job(10)
+  job.open_total("copy", none)
+  job.revise("copy", Work { items: 20 }, at(10s))
+  job.report("copy", item, at(11s))
+  expect job.fraction() == 0.999999 and offers_at_least(job, 11s, 7.56s)
+  job.open_total("copy", Work { items: 44 })
+  expect job.fraction() == 0.25 and offers_range(job, 11s, 27.71s, 39.3s)
+}
+
 test "declared units that outgrow a guess add time, but don't move the fraction back" {
   guess = Work { items: 100, units: 1000 }
   var job = copy_job(20, 200, openness: :open(guess))

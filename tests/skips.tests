@@ -36,6 +36,21 @@ test "a job that skips every other tiny file learns its costs" {
   expect job.outlook(at(4.5s)) is :time_left(left) and left.low <= 4s <= left.high
 }
 
+test "where unchanged files are scattered, skipping them gives a high range and reporting doesn't" {
+  (skips, low, high) = each((true, 264.86s, 326.34s), (false, 88.26s, 130.55s))
+  var job = copy_job(600)
+  for second in 0..100 {
+    for lag in [10ms, 20ms] {
+      now = at(second * 1s + lag)
+      if skips { job.skip("copy", item, now) } else { job.report("copy", item, now) }
+    }
+
+    job.report("copy", item, at(second * 1s + 1s))
+  }
+
+  expect job.fraction().is_near(0.5, 1e-9) and offers_range(job, 100s, low, high)
+}
+
 test "a download picks up where it left off" {
   var job = copy_job(1, 1000)
   job.skip("copy", Work { units: 600 }, at(0s))
@@ -52,6 +67,15 @@ test "skipping the last items completes a job, or leaves it waiting for work" {
   open.open_total("copy", none)
   open.skip("copy", Work { items: 10 }, at(10s))
   expect open.outlook(at(10s)) == :waiting_for_work
+}
+
+test "a skip counts against a standing guess, but has to fit in the declared total" {
+  var job = steady_job(60, :open(Work { items: 100 }))
+  job.skip("copy", Work { items: 40 }, at(10s))
+  expect job.fraction() == 0.5 and offers_range(job, 10s, 41.67s, 60s)
+  expect job.skip("copy", Work { items: 11 }, at(10s)) fails :exceeds_total("copy")
+  job.close_total("copy")
+  expect job.fraction().is_near(5.0 / 6.0, 1e-9) and offers_range(job, 10s, 8.33s, 12s)
 }
 
 test "a skip during a pause is just like a report" {

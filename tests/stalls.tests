@@ -1,6 +1,6 @@
 // Checks when a job is stalled, and when it has warmed up.
 import time_remaining { Options, Work }
-import ./helpers { at, copy_job, item_costs, predicts, steady_job }
+import ./helpers { at, copy_job, item_costs, offers_range, predicts, steady_job }
 
 // When a job is stalled
 
@@ -44,6 +44,14 @@ test "a report that arrives out of order counts at the latest time" {
   var job = copy_job(9, 90)
   job.report("copy", Work { items: 1 }, at(10s))
   job.report("copy", Work { items: 1 }, at(5s))
+  expect job.outlook(at(41s)) == :stalled(31s)
+}
+
+test "a resume that arrives out of order counts at the time of its pause" {
+  var job = steady_job()
+  job.pause(at(20s))
+  job.resume(at(15s))
+  expect offers_range(job, 15s, 65s, 108s) and offers_range(job, 40s, 45s, 108s)
   expect job.outlook(at(41s)) == :stalled(31s)
 }
 
