@@ -1,109 +1,41 @@
 // Runs simulated copies, and scores every range that's offered against the time that was really
 // left.
 import random
-import time_remaining { Job, Options, Outlook, Seconds, Stage, Weight, Work }
-
-const seconds_per_file = 0.02
-const seconds_per_byte = 2e-8
-const chunk_size = 4_000_000
-
-type Files = shuffled | small_first | large_first | all_alike | one_huge
-
-fn file_sizes(files: Files, edit rng: random.Rng) -> List<Int> {
-  small = List.filled_by(3000, _ => rng.between(0, 20_000))
-  large = List.filled_by(40, _ => rng.between(10_000_000, 150_000_000))
-  match files {
-    :shuffled => {
-      var sizes = small + large
-      rng.shuffle(edit sizes)
-      sizes
-    }
-    :small_first => small + large
-    :large_first => large + small
-    :all_alike => List.filled(2000, 1_000_000)
-    :one_huge => [5_000_000_000]
-  }
+import time_remaining { Job, Options, Seconds, Stage, Weight, Work }
+import ./simulation {
+  Calls, Cost, Files, Report, Tally, calls_for, copy_in_pieces, end_of, file_sizes, megabyte,
+  total_of, usual_speed, with_jitter,
 }
 
-data Report { work: Work, time: Duration }
-
-// The jitter is the standard deviation of the logarithm of each step's time.
 fn copy_reports(sizes: [Int], jitter: F64, edit rng: random.Rng) -> List<Report> {
-  var reports = List<Report>(), seconds = 0.0
-  for index, size in sizes {
-    chunks = max(size.ceil_div(chunk_size), 1)
-    for chunk in 0..chunks {
-      units = min(size - chunk * chunk_size, chunk_size)
-      overhead = if chunk == 0 { seconds_per_file } else { 0.0 }
-      seconds += (overhead + F64(units) * seconds_per_byte) * (jitter * rng.normal()).exp()
-      time = Duration.from_float_seconds(seconds) else panic("a copy takes minutes")
-      reports.push(Report {
-        work: Work { items: if chunk == chunks - 1 { 1 } else { 0 }, units },
-        time,
-      })
-    }
-  }
-
-  reports
+  with_jitter(copy_in_pieces(sizes, usual_speed, 4 * megabyte), jitter, edit rng)
 }
 
-data Score {
-  coverage: F64,  // The part of the looks, once a second, that got a range with the truth in it.
-  width: F64,     // The median of high / low.
-}
-
-data Tally { looks: Int = 0, hits: Int = 0, widths: List<F64> = [] }
-
-fn Tally.look(edit self, outlook: Outlook, truth: Duration) {
-  @looks += 1
-  :time_left(left) = outlook else return
-  if left.low <= truth <= left.high { @hits += 1 }
-  @widths.push(left.high.float_seconds() / left.low.float_seconds())
-}
-
-fn Tally.score(self) -> Score {
-  widths = @widths.sorted_by(width => width)
-  Score { coverage: F64(@hits) / F64(@looks), width: widths[widths.size / 2] }
-}
-
-fn score(files: Files, jitter: F64) -> Score {
-  var tally = Tally {}
+// Looks from 3 s until just before the end.
+fn score(files: Files, jitter: F64) -> Tally {
+  var tally = Tally()
   for seed in 0..5 {
     var rng = random.new(seed)
     sizes = file_sizes(files, edit rng)
     reports = copy_reports(sizes, jitter, edit rng)
-    end = reports[reports.size - 1].time
-    start = MonotonicTime.distant_past()
-    var job =
-      Job([Stage { name: "copy", total: Work { items: sizes.size, units: sizes.sum() } }], start)
-    var next_look = 3s
-    for report in reports {
-      while next_look < report.time {
-        tally.look(job.outlook(start + next_look), end - next_look)
-        next_look += 1s
-      }
-
-      job.report("copy", report.work, start + report.time)
-    }
+    tally.follow(reports, 3s, end_of(reports) - 1us)
   }
 
-  tally.score()
+  tally
 }
 
 test "the range holds the truth at least nine times in ten" {
-  expect score(each(Files.all), each(0.0, 0.2, 0.7)).coverage >= 0.9
+  expect score(each(Files.all), each(0.0, 0.2, 0.7)).coverage() >= 0.9
 }
 
 test "the range is narrow when the speed is steady" {
-  expect score(each(Files.all), 0.0).width < 1.3
+  expect score(each(Files.all), 0.0).width() < 1.3
 }
 
 // Large files alone can't show a small overhead through jitter, so that range has to be wide.
 test "the range stays useful with some jitter" {
-  expect score(each(:shuffled, :small_first, :all_alike, :one_huge), 0.2).width < 1.5
+  expect score(each(:shuffled, :small_first, :all_alike, :one_huge), 0.2).width() < 1.5
 }
-
-type Cost = Int where 1 <= it <= 10_000
 
 // Nothing here is noisy, so a range that misses, or a fraction that runs ahead, was too sure.
 test "exact costs are never ruled out, in any order of files" (
@@ -273,16 +205,7 @@ test "exact costs are never ruled out, wherever downloads pick up" (
   }
 }
 
-type Calls = single | units_first | item_first
-type Lag = Int where 0 <= it <= 5
-
-fn calls_for(size: Int, calls: Calls) -> List<Work> {
-  match calls {
-    :single => [Work { items: 1, units: size }]
-    :units_first => [Work { units: size }, Work { items: 1 }]
-    :item_first => [Work { items: 1 }, Work { units: size }]
-  }
-}
+type ShortLag = Int where 0 <= it <= 5
 
 // Each batch of files is reported when it ends, in calls that the clock tells apart, or doesn't.
 test "exact costs are never ruled out, however a batch is split into calls" (
@@ -290,14 +213,15 @@ test "exact costs are never ruled out, however a batch is split into calls" (
   unit_us: Cost,
   batches: List<List<u8>>,
   calls: Calls,
-  lag_us: Lag,
+  lag_us: ShortLag,
 ) {
   var now = MonotonicTime.distant_past()
   total = Work { items: 1 << 40, units: 1 << 40 }
   var job = Job([Stage { name: "copy", total }], now, Options { stall_limit: 8760h })
   for batch in batches {
     for size in batch { now += item_ms * 1ms + Int(size) * unit_us * 1us }
-    parts = batch.flat_map(size => calls_for(size, calls)).filter(part => not part.is_empty())
+    files = batch.map(size => Work { items: 1, units: size })
+    parts = files.flat_map(file => calls_for(file, calls)).filter(part => not part.is_empty())
     for index, part in parts {
       job.report("copy", part, now - (parts.size - 1 - index) * lag_us * 1us)
     }
@@ -316,7 +240,7 @@ type BatchSize = Int where 1 <= it <= 20
 // In a batch that follows an upset, the items at some positions are skipped.
 test "nothing that upsets a job makes its work look quicker than it is" (
   batches: List<(Upset, BatchSize)>,
-  lag_us: Lag,
+  lag_us: ShortLag,
   positions: List<BatchSize>,
 ) {
   skipped: List<BatchSize> = if each(false, true) { positions } else { [] }
@@ -403,16 +327,14 @@ fn backup_steps(sizes: [Int], order: Order, jitter: F64, edit rng: random.Rng) -
   steps
 }
 
-fn total_of(sizes: [Int]) -> Work { Work { items: sizes.size, units: sizes.sum() } }
-
 // No range can foresee a pause, an outage or more files, so the truth here is the working time
 // that the files declared so far still need.
 fn time_for(steps: [Step], declared: Int) -> Duration {
   steps.sum(step => if step.file < declared { step.length.micros() } else { 0 }) * 1us
 }
 
-fn score_backup(files: Files, order: Order, trouble: Trouble, jitter: F64) -> Score {
-  var tally = Tally {}
+fn score_backup(files: Files, order: Order, trouble: Trouble, jitter: F64) -> Tally {
+  var tally = Tally()
   for seed in 0..2 {
     var rng = random.new(seed)
     sizes = file_sizes(files, edit rng)
@@ -468,7 +390,7 @@ fn score_backup(files: Files, order: Order, trouble: Trouble, jitter: F64) -> Sc
     expect job.is_complete()
   }
 
-  tally.score()
+  tally
 }
 
 // One huge file is left out, since it has no more files to find, and is verified in a single step.
@@ -476,11 +398,11 @@ const many_files: List<Files> = [:shuffled, :small_first, :large_first, :all_ali
 
 test "a backup's range holds the truth nine times in ten, whatever interrupts it" {
   found = score_backup(each(many_files), each(Order.all), each(Trouble.all), each(0.0, 0.2, 0.7))
-  expect found.coverage >= 0.9
+  expect found.coverage() >= 0.9
 }
 
 // In two passes, the second stage's time rests on its weight for most of the job.
 test "a steady backup's range stays narrow, whatever interrupts it" {
   (order, widest) = each((Order.in_turns, 1.3), (Order.in_passes, 3.0))
-  expect score_backup(each(many_files), order, each(Trouble.all), 0.0).width < widest
+  expect score_backup(each(many_files), order, each(Trouble.all), 0.0).width() < widest
 }
