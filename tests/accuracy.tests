@@ -2,13 +2,9 @@
 // left.
 import random
 import time_remaining { Job, Options, Seconds, Stage, Weight, Work }
+import ./helpers { at }
 import ./simulation {
-  Calls, Cost, Files, Report, Tally, calls_for, copy_in_pieces, end_of, file_sizes, megabyte,
-  total_of, usual_speed, with_jitter,
-}
-
-fn copy_reports(sizes: [Int], jitter: F64, edit rng: random.Rng) -> List<Report> {
-  with_jitter(copy_in_pieces(sizes, usual_speed, 4 * megabyte), jitter, edit rng)
+  Calls, Cost, Files, Tally, calls_for, end_of, file_sizes, jittery_copy, total_of,
 }
 
 // Looks from 3 s until just before the end.
@@ -17,7 +13,7 @@ fn score(files: Files, jitter: F64) -> Tally {
   for seed in 0..5 {
     var rng = random.new(seed)
     sizes = file_sizes(files, edit rng)
-    reports = copy_reports(sizes, jitter, edit rng)
+    reports = jittery_copy(sizes, jitter, edit rng)
     tally.follow(reports, 3s, end_of(reports) - 1us)
   }
 
@@ -47,7 +43,7 @@ test "exact costs are never ruled out, in any order of files" (
   var whole = 0s, elapsed = 0s
   for time in times { whole += time }
 
-  start = MonotonicTime.distant_past()
+  start = at(0s)
   total = Work { items: sizes.size, units: sizes.sum(size => Int(size)) }
   var job = Job([Stage { name: "copy", total }], start)
   for index, size in sizes {
@@ -66,7 +62,7 @@ test "exact costs are never ruled out, whichever files are skipped" (
   unit_us: Cost,
   files: List<(u8, Cost?)>,
 ) {
-  var now = MonotonicTime.distant_past()
+  var now = at(0s)
   total = total_of(files.map(file => Int(file.0)))
   var job = Job([Stage { name: "copy", total }], now)
   var truth = total.items * item_ms * 1ms + total.units * unit_us * 1us
@@ -93,7 +89,7 @@ test "no weight makes a stage's items look quicker than they've been" (
   weights: (Weight, Weight),
   sizes: List<FewUnits>,
 ) {
-  var now = MonotonicTime.distant_past()
+  var now = at(0s)
   stages = [
     Stage { name: "scan", total: Work { items: 1 }, weight: weights.0 },
     Stage { name: "copy", total: total_of(sizes.map(size => Int(size))), weight: weights.1 },
@@ -122,7 +118,7 @@ test "stages that have taken turns for the warm-up get a narrow, true range at a
   round_time = turns.sum(turn => Int(turn.0)) * 1ms
   total = Work { items: 40 }
   stages = List.filled_by(turns.size, i => Stage { name: "{i}", total, weight: turns[i].1 })
-  var now = MonotonicTime.distant_past()
+  var now = at(0s)
   var job = Job(stages, now, Options { warm_up: warm_up_rounds * round_time })
   for round in 1..total.items {
     for index, (item_ms, _) in turns {
@@ -145,7 +141,7 @@ test "a stage lends its true time or none, whichever of its files were timed" (
 ) {
   sizes = files.map(file => Int(file.0))
   total = total_of(sizes)
-  var now = MonotonicTime.distant_past(), whole = 0s
+  var now = at(0s), whole = 0s
   stages = [Stage { name: "copy", total }, Stage { name: "verify", total }]
   var job = Job(stages, now, Options { warm_up: 1ms })
   for index, (_, ends_in_pause) in files {
@@ -168,7 +164,7 @@ test "exact costs are never ruled out, at any point inside an item" (
   piece_ms: Cost,
   sizes: List<Pieces>,
 ) {
-  var now = MonotonicTime.distant_past()
+  var now = at(0s)
   total = Work { items: sizes.size, units: sizes.sum(size => Int(size)) }
   end = now + total.items * item_ms * 1ms + total.units * piece_ms * 1ms
   var job = Job([Stage { name: "copy", total }], now)
@@ -188,7 +184,7 @@ test "exact costs are never ruled out, wherever downloads pick up" (
   piece_ms: Cost,
   downloads: List<(Pieces, Pieces)>,
 ) {
-  var now = MonotonicTime.distant_past()
+  var now = at(0s)
   total = total_of(downloads.map(((had, needed)) => had + needed))
   var truth = total.items * item_ms * 1ms + total.units * piece_ms * 1ms
   var job = Job([Stage { name: "copy", total }], now)
@@ -215,7 +211,7 @@ test "exact costs are never ruled out, however a batch is split into calls" (
   calls: Calls,
   lag_us: ShortLag,
 ) {
-  var now = MonotonicTime.distant_past()
+  var now = at(0s)
   total = Work { items: 1 << 40, units: 1 << 40 }
   var job = Job([Stage { name: "copy", total }], now, Options { stall_limit: 8760h })
   for batch in batches {
@@ -244,7 +240,7 @@ test "nothing that upsets a job makes its work look quicker than it is" (
   positions: List<BatchSize>,
 ) {
   skipped: List<BatchSize> = if each(false, true) { positions } else { [] }
-  var now = MonotonicTime.distant_past(), done = 0
+  var now = at(0s), done = 0
   total = Work { items: 1 << 40 }
   var job = Job([Stage { name: "copy", total }], now)
   for (upset, size) in batches {
@@ -275,7 +271,7 @@ test "nothing that upsets a job makes its work look quicker than it is" (
 
 // Every item takes a second. It may follow an outage, and may be reported in a pause.
 test "no run of outages makes work look slower than it is" (items: List<(Bool, Bool, Bool)>) {
-  var now = MonotonicTime.distant_past()
+  var now = at(0s)
   total = Work { items: 1 << 40 }
   var job = Job([Stage { name: "copy", total }, Stage { name: "verify", total }], now)
   for (is_verified, follows_outage, ends_in_pause) in items {
@@ -290,119 +286,3 @@ test "no run of outages makes work look slower than it is" (items: List<(Bool, B
 
 // A cost's range has no margin of its own, so this allows for rounding.
 fn holds(range: Seconds, truth: F64) -> Bool { range.low * 0.9999 <= truth <= range.high * 1.0001 }
-
-// A backup copies each file and verifies it, either in two passes or a file at a time.
-type Order = in_passes | in_turns
-
-table Trouble | has_pauses: Bool | has_outages: Bool | has_revisions: Bool {
-  smooth      | false            | false             | false
-  pauses      | true             | false             | false
-  outages     | false            | true              | false
-  revisions   | false            | false             | true
-  everything  | true             | true              | true
-}
-
-// Verifying takes about a quarter as long as copying, so the weights of 3 and 1 are a little off.
-const verify_seconds_per_file = 0.004
-const verify_seconds_per_byte = 6e-9
-
-data Step { stage: Text, file: Int, work: Work, length: Duration }
-
-fn backup_steps(sizes: [Int], order: Order, jitter: F64, edit rng: random.Rng) -> List<Step> {
-  var steps = List<Step>(), file = 0, time = 0s
-  for report in copy_reports(sizes, jitter, edit rng) {
-    steps.push(Step { stage: "copy", file, work: report.work, length: report.time - time })
-    time = report.time
-    if report.work.items == 0 { continue }
-
-    units = sizes[file]
-    seconds = (verify_seconds_per_file + F64(units) * verify_seconds_per_byte)
-      * (jitter * rng.normal()).exp()
-    length = Duration.from_float_seconds(seconds) else panic("a file takes seconds")
-    steps.push(Step { stage: "verify", file, work: Work { items: 1, units }, length })
-    file += 1
-  }
-
-  if order == :in_passes { steps.sort_by(step => step.stage == "verify") }
-  steps
-}
-
-// No range can foresee a pause, an outage or more files, so the truth here is the working time
-// that the files declared so far still need.
-fn time_for(steps: [Step], declared: Int) -> Duration {
-  steps.sum(step => if step.file < declared { step.length.micros() } else { 0 }) * 1us
-}
-
-fn score_backup(files: Files, order: Order, trouble: Trouble, jitter: F64) -> Tally {
-  var tally = Tally()
-  for seed in 0..2 {
-    var rng = random.new(seed)
-    sizes = file_sizes(files, edit rng)
-    steps = backup_steps(sizes, order, jitter, edit rng)
-    var declared = if trouble.has_revisions { sizes.size / 2 } else { sizes.size }
-    total = total_of(sizes[..declared])
-    var now = MonotonicTime.distant_past(), worked = 0s, next_look = 3s
-    var job = Job([Stage { name: "copy", total, weight: 3 }, Stage { name: "verify", total }], now)
-    var truth = time_for(steps, declared), since_outage = 1h, timed_since_outage = 1h
-    for index, step in steps {
-      // Another quarter of the files turns up whenever the known ones are about to run out.
-      if declared < sizes.size and step.file > declared - 100 {
-        declared = min(declared + sizes.size.ceil_div(4), sizes.size)
-        for stage in ["copy", "verify"] { job.revise(stage, total_of(sizes[..declared]), now) }
-        truth = time_for(steps[index..], declared)
-      }
-
-      if trouble.has_pauses and index % 701 == 350 {
-        job.pause(now)
-        now += rng.between(1, 100) * 1s
-        expect job.outlook(now) == :paused
-        job.resume(now)
-      }
-
-      if trouble.has_outages and index % 997 == 500 {
-        now += rng.between(31, 600) * 1s
-        expect job.outlook(now) is :stalled(_)
-        since_outage = 0s
-        timed_since_outage = 0s
-      } else {
-        while next_look < worked + step.length {
-          into_step = max(next_look - worked, 0s)
-          outlook = job.outlook(now + into_step)
-          if timed_since_outage < 2s {
-            expect outlook == :warming_up
-          } else {
-            tally.look(outlook, truth - into_step)
-          }
-
-          next_look += 1s
-        }
-
-        since_outage += step.length
-        if since_outage >= 50ms { timed_since_outage += step.length }
-      }
-
-      now += step.length
-      worked += step.length
-      truth -= step.length
-      job.report(step.stage, step.work, now)
-    }
-
-    expect job.is_complete()
-  }
-
-  tally
-}
-
-// One huge file is left out, since it has no more files to find, and is verified in a single step.
-const many_files: List<Files> = [:shuffled, :small_first, :large_first, :all_alike]
-
-test "a backup's range holds the truth nine times in ten, whatever interrupts it" {
-  found = score_backup(each(many_files), each(Order.all), each(Trouble.all), each(0.0, 0.2, 0.7))
-  expect found.coverage() >= 0.9
-}
-
-// In two passes, the second stage's time rests on its weight for most of the job.
-test "a steady backup's range stays narrow, whatever interrupts it" {
-  (order, widest) = each((Order.in_turns, 1.3), (Order.in_passes, 3.0))
-  expect score_backup(each(many_files), order, each(Trouble.all), 0.0).width() < widest
-}

@@ -68,6 +68,11 @@ pub fn copy_in_pieces(
   reports.sorted_by(report => report.time)
 }
 
+// One worker at the usual speed, who reports pieces of 4 MB.
+pub fn jittery_copy(sizes: [Int], jitter: F64, edit rng: random.Rng) -> List<Report> {
+  with_jitter(copy_in_pieces(sizes, usual_speed, 4 * megabyte), jitter, edit rng)
+}
+
 // The last piece has the file's item.
 fn pieces_of(size: Int, piece_size: Int) -> List<Work> {
   count = max(size.ceil_div(piece_size), 1)
