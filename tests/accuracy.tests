@@ -2,7 +2,7 @@
 // left.
 import random
 import time_remaining { Job, Options, Seconds, Stage, Weight, Work }
-import ./helpers { at }
+import ./helpers { Upset, at }
 import ./simulation {
   Calls, Cost, Files, Tally, calls_for, end_of, file_sizes, jittery_copy, total_of,
 }
@@ -228,7 +228,6 @@ test "exact costs are never ruled out, however a batch is split into calls" (
   }
 }
 
-type Upset = calm | outage | pause | completion
 type BatchSize = Int where 1 <= it <= 20
 
 // Every item takes a second, and each batch is reported when it ends. A job that's paused hears of
@@ -248,7 +247,7 @@ test "nothing that upsets a job makes its work look quicker than it is" (
       :calm => {}
       :outage => now += 1h
       :pause => job.pause(now)
-      :completion => job.revise("copy", Work { items: done }, now)
+      :reopening => job.revise("copy", Work { items: done }, now)
     }
 
     now += size * 1s

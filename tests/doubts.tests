@@ -1,7 +1,8 @@
 // Follows jobs whose times seem to say more about the two costs than they do.
 import random
+import ./helpers { Upset }
 import ./simulation {
-  Calls, Cost, Files, Report, Run, Speed, Tally, Upset, copy_files, copy_in_pieces, end_of,
+  Calls, CopyUpset, Cost, Files, Report, Run, Speed, Tally, copy_files, copy_in_pieces, end_of,
   file_sizes, in_batches, megabyte, usual_speed, with_late, with_new_pace,
 }
 
@@ -132,7 +133,7 @@ test "exact costs are never ruled out, whichever pieces go untimed" (
   item_ms: Cost,
   piece_ms: Cost,
   runs: List<(Megabytes, Repeats)>,
-  upsets: List<(u8, Upset)>,
+  upsets: List<(u8, CopyUpset)>,
 ) {
   speed = Speed { per_file: item_ms * 1ms, per_megabyte: piece_ms * 1ms }
   var reports = copy_in_pieces(sizes_from(runs), speed)

@@ -3,6 +3,10 @@ import time_remaining { Job, Openness, Options, Seconds, Stage, Work }
 
 pub const item = Work { items: 1 }
 
+// What comes just before some work is reported. Unless that's calm, the job drops the time that the
+// work took, and any backlog goes untimed.
+pub type Upset = calm | outage | pause | reopening
+
 pub fn at(offset: Duration) -> MonotonicTime { MonotonicTime.distant_past() + offset }
 
 // Has one stage, named "copy".

@@ -1,6 +1,8 @@
 // Follows jobs whose totals aren't known yet.
 import time_remaining { Job, Stage, Work }
-import ./helpers { at, copy_job, item, item_costs, offers_at_least, offers_range, steady_job }
+import ./helpers {
+  Upset, at, copy_job, item, item_costs, offers_at_least, offers_range, steady_job,
+}
 
 test "a job is only complete once its last open total is closed" {
   var job = Job(["scan", "copy"].map(name => Stage { name, total: item }), at(0s))
@@ -101,14 +103,17 @@ test "units that come while the job waits aren't timed, and the next item still 
   expect times_next_item(edit job, 1h, 1ms)
 }
 
-type Upset = late_report | late_revision | report_in_pause | reopening
-
 test "the untimed 50 ms outlast a wait for work" {
   var job = steady_job(11, :open(none))
-  match each(Upset.all) {
-    :late_report => job.report("copy", item, at(50s))
-    :late_revision => job.revise("copy", Work { items: 10 }, at(50s))
-    :report_in_pause => {
+  upset = each(Upset.all)
+  match upset {
+    :calm => job.report("copy", item, at(11s))
+    :outage => if each(false, true) {
+      job.report("copy", item, at(50s))
+    } else {
+      job.revise("copy", Work { items: 10 }, at(50s))
+    }
+    :pause => {
       job.pause(at(11s))
       job.report("copy", item, at(11s))
       job.resume(at(11s))
@@ -121,7 +126,7 @@ test "the untimed 50 ms outlast a wait for work" {
   }
 
   expect job.outlook(at(1h)) == :waiting_for_work
-  expect not times_next_item(edit job, 1h, 49ms)
+  expect times_next_item(edit job, 1h, 49ms) == (upset == :calm)
   expect times_next_item(edit job, 2h, 1ms)
 }
 

@@ -1,7 +1,7 @@
 // Simulates copying files at known costs, and scores the ranges that a job is offered.
 import random
 import time_remaining { Job, Outlook, Stage, TimeLeft, Work }
-import ./helpers { at }
+import ./helpers { Upset, at }
 
 pub const megabyte = 1_000_000
 
@@ -38,10 +38,10 @@ pub data Speed { per_file: Duration, per_megabyte: Duration }
 pub const usual_speed = Speed { per_file: 20ms, per_megabyte: 20ms }
 
 // A report may be made in a pause that begins at the one before it, or may follow an outage.
-pub type Upset = calm | pause | outage
+pub type CopyUpset = Upset where it != :reopening
 
 // The time is the job's working time so far.
-pub data Report { work: Work, time: Duration, upset: Upset = :calm }
+pub data Report { work: Work, time: Duration, upset: CopyUpset = :calm }
 
 // Each file is reported whole.
 pub fn copy_files(sizes: [Int], speed: Speed, workers: Size = 1) -> List<Report> {
@@ -171,12 +171,8 @@ fn Run.clock(self, time: Duration) -> MonotonicTime { at(time + @lost) }
 
 pub fn Run.report_next(edit self) {
   Report { work, time, upset } = @reports[@made]
-  match upset {
-    :calm => {}
-    :pause => @job.pause(@clock(@reports.get(@made - 1)?.time else 0s))
-    :outage => @lost += 60s
-  }
-
+  if upset == :pause { @job.pause(@clock(time - gap_before(@reports, @made))) }
+  if upset == :outage { @lost += 60s }
   @job.report("copy", work, @clock(time))
   @made += 1
   if upset == :pause {

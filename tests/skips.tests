@@ -1,6 +1,6 @@
 // Follows jobs that skip some of their work.
 import time_remaining { Job, Stage, Work }
-import ./helpers { at, copy_job, is_exactly, item, item_costs, offers_range, steady_job }
+import ./helpers { Upset, at, copy_job, is_exactly, item, item_costs, offers_range, steady_job }
 
 test "work that's skipped at the start is done, but adds nothing to the costs or the warm-up" {
   var job = copy_job(1000)
@@ -121,14 +121,20 @@ test "units that are skipped during a long wait for work end no stall" {
   expect offers_range(job, 1h, 41.67s, 60s)
 }
 
-type Upset = late_skip | late_report | report_in_pause | reopening
-
 test "after an upset, a report is only timed from the skip before it once 50 ms have passed" {
   var job = copy_job(100)
-  match each(Upset.all) {
-    :late_skip => job.skip("copy", item, at(1h))
-    :late_report => job.report("copy", item, at(1h))
-    :report_in_pause => {
+  upset = each(Upset.all)
+  match upset {
+    :calm => {
+      job.pause(at(0s))
+      job.resume(at(1h))
+    }
+    :outage => if each(false, true) {
+      job.skip("copy", item, at(1h))
+    } else {
+      job.report("copy", item, at(1h))
+    }
+    :pause => {
       job.pause(at(0s))
       job.report("copy", item, at(1h))
       job.resume(at(1h))
@@ -144,7 +150,7 @@ test "after an upset, a report is only timed from the skip before it once 50 ms 
   job.skip("copy", item, at(1h + 40ms))
   var early = copy job
   early.report("copy", item, at(1h + 50ms - 1us))
-  expect early.costs("copy") is none
+  expect (early.costs("copy") is none) == (upset != :calm)
   job.report("copy", item, at(1h + 50ms))
   expect item_costs(job, 0.01)
 }
