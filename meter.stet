@@ -3,6 +3,7 @@
 // The balance between the costs comes from the stage's whole history, since it takes varied work to
 // see it. The pace comes from recent work too, since it may have changed.
 import ./fit { Fit, Rates, Sample, has_no_minus }
+import ./item_tracker { ItemTracker }
 import ./work { Work }
 
 // When there are this many samples, neighbors are merged.
@@ -11,9 +12,6 @@ const max_samples = 64
 // A sample lasts long enough to even out a coarse clock, and at least this part of the history.
 const shortest_sample_seconds = 0.05
 const shortest_sample_part = 1.0 / 48.0
-
-// Reports arrive together if the later ones all come within this part of the wait for the first.
-const together_divisor = 20
 
 // Recent work fades by half in this part of the history, so that a hiccup doesn't upset a long job.
 const half_life_part = 1.0 / 50.0
@@ -47,129 +45,78 @@ pub spec fn Costs.is_sound(self) -> Bool {
 
 spec fn Seconds.is_sound(self) -> Bool { not (@low < 0.0 or @high < 0.0 or @high < @low) }
 
-// An item that has had some of its units reported, but isn't finished.
-data OpenItem {
-  // This may or may not hold the item's overhead, so it's set aside until the item is counted. It's
-  // none if it went untimed.
-  first_piece: Sample?,
-  later_pieces: Sample? = none,
-}
-
-spec fn OpenItem.has_no_minus(self) -> Bool {
-  (if @first_piece is some(first) { first.has_no_minus() })
-    and if @later_pieces is some(later) { later.has_no_minus() }
-}
-
 pub type Meter {
+  stall_limit: Duration,
+  tracker: ItemTracker = ItemTracker(),
   samples: List<Sample> = [],  // These end where items do. The last one is still growing.
-  open_item: OpenItem? = none,
-  stray_piece: Sample? = none,  // The first piece of an item whose end went untimed.
-  slack: Duration = 0s,  // How soon the next report has to come, to arrive together with the last.
-  is_leaving_out: Bool = false,  // Whether the reports that are arriving are kept from the samples.
-  all: Sample = Sample {},
-  pub readonly timed: Duration = 0s,  // The same as all.seconds, but without rounding errors.
   recent: Sample = Sample {},
+  all: Sample = Sample {},            // Every timed report, whether or not it's in a sample.
+  pub readonly timed: Duration = 0s,  // The same as all.seconds, but without rounding errors.
   reports: F64 = 0.0,
   longest_gap: Duration = 0s,
-  unseen_gap: Duration = 0s,  // How long an item's untimed start may have taken.
   fit: Fit? = none,
 }
   claim @timed >= 0s and @longest_gap >= 0s
   claim @samples.size <= max_samples
   claim every sample in @samples { sample.has_no_minus() }
-  claim if @open_item is some(item) { item.has_no_minus() }
-  claim if @stray_piece is some(piece) { piece.has_no_minus() }
   claim @all.has_no_minus() and @recent.has_no_minus()
   claim if @fit is some(found) { found.has_no_minus() }
 
-pub fn Meter.new() -> Meter { Meter {} }
+// The meter as it stood after its latest timed report. Every estimate comes from this.
+pub spec fn Meter.as_last_timed(self) -> Meter {
+  Meter { ..self, tracker: @tracker.as_last_timed() }
+}
+
+pub fn Meter.new(stall_limit: Duration) -> Meter { Meter { stall_limit } }
 
 pub fn Meter.record(edit self, work: Work, elapsed: Duration) {
   require not work.is_empty(), elapsed >= 0s
 
-  // Reports that arrive together stay together, since the first of them carries the time for all.
-  sample = Sample.of(work, elapsed)
-  is_together = elapsed <= @slack
-  @slack = max(@slack - elapsed, elapsed / together_divisor)
-  if not is_together { @is_leaving_out = false }
-
-  // A sample holds whole items, so that it has both an item and its overhead.
-  match @open_item {
-    none if @is_leaving_out => {}
-    none if is_together or work.items > 0 => {
-      @add_to_history(sample, can_start: not is_together)
-      @add_to_recent(sample)
-    }
-    none => @open_item = OpenItem { first_piece: sample }
-    some(OpenItem { first_piece: some(first), later_pieces }) if work.items > 0 => {
-      ends = first.plus(sample)
-      @add_to_history(ends.plus(later_pieces else Sample {}), can_start: true)
-      @add_to_recent(ends)
-      @open_item = none
-    }
-    some(_) if work.items > 0 => {
-      @give_up_on_item()
-      @is_leaving_out = true
-    }
-    some(OpenItem { first_piece: some(first), later_pieces: none }) if is_together => {
-      @open_item = OpenItem { first_piece: first.plus(sample) }
-    }
-    some(item) => {
-      // If the first piece came late, it may have taken some of these pieces' time.
-      so_far = item.later_pieces else Sample { leeway: item.first_piece?.leeway else 0.0 }
-      @open_item = OpenItem { ..item, later_pieces: sample.plus(so_far) }
-      @add_to_recent(sample)
-    }
+  ready = @tracker.add(work, elapsed)
+  if ready.leftover is some(sample) { @add_to_history(sample, can_start: true) }
+  if ready.for_costs is some(sample) {
+    @add_to_history(sample, can_start: not ready.is_rest_of_batch)
   }
 
-  @all = @all.plus(sample)
+  if ready.for_pace is some(sample) { @add_to_recent(sample) }
+
+  @all = @all.plus(Sample.of(work, elapsed))
   @timed += elapsed
   @reports += 1.0
   @longest_gap = max(@longest_gap, elapsed)
-  @fit = @latest_fit()
+  @fit = match @tracker.later_pieces() {
+    some(pieces) => @best_fit(@samples + [pieces])
+    none => @best_fit(@samples)
+  }
 }
 
-// Says that the item under way has begun, and that a gap of up to unseen_gap went untimed.
-pub fn Meter.join_item(edit self, unseen_gap: Duration) {
-  if @open_item is none { @open_item = OpenItem { first_piece: none } }
-  @unseen_gap = unseen_gap
-}
+pub fn Meter.record_untimed(edit self, work: Work) { @tracker.add_untimed(work) }
 
-// Closes the item under way when one of its ends went untimed. Its overhead could be at either end,
-// so only the pieces between them are kept.
-pub fn Meter.give_up_on_item(edit self) {
-  if @open_item?.later_pieces is some(later) { @add_to_history(later, can_start: true) }
-  @stray_piece = @first_piece()
-  @open_item = none
-}
+// Goes by the samples, unless they have no time, or have none of the units that were timed. All of
+// that is then in items' ends that the tracker holds back or has left out, which say less.
+fn Meter.best_fit(self, samples: [Sample]) -> Fit? {
+  proved require every sample in samples { sample.has_no_minus() }
 
-fn Meter.latest_fit(self) -> Fit? {
   claim if result is some(found) { found.has_no_minus() }
 
-  overhead_limit = @overhead_limit()
-  later = @open_item?.later_pieces
-  found = match later {
-    some(pieces) => fit.fit(@samples + [pieces], overhead_limit)
-    none => fit.fit(@samples, overhead_limit)
+  found = fit.fit(samples, @overhead_limit())
+  lacks_units = @all.units > 0.0 and not samples.any(sample => sample.units > 0.0)
+  if found is not none and not lacks_units { return found }
+
+  match @tracker.latest_first_piece {
+    some(piece) => fit.from_first_piece(piece, found)
+    none => fit.fit([@all], @all.seconds)  // As one sample, last pieces rule out neither cost.
   }
-
-  has_units = later is not none or @samples.any(sample => sample.units > 0.0)
-  if found is not none and (has_units or @all.units == 0.0) { return found }
-  if @first_piece() is some(piece) { return fit.from_first_piece(piece, found) }
-
-  // Last pieces that were left out are all that there is to go by.
-  fit.fit([@all], @all.seconds)
 }
 
-// The latest first piece that was timed, but isn't in a sample.
-fn Meter.first_piece(self) -> Sample? { @open_item?.first_piece else @stray_piece }
-
-// No units advance during an item's overhead, so it hides in the gaps at the item's two ends.
+// No units advance during an item's overhead, so it hides in the gaps at the item's two ends. Until
+// some item's start has been timed, all that's known of that gap is the stall limit.
 fn Meter.overhead_limit(self) -> F64 {
   claim has_no_minus(result)
 
-  has_timed_start = @first_piece() is not none or @samples.any(sample => sample.items > 0.0)
-  max(@longest_gap * 2, if has_timed_start { 0s } else { @unseen_gap }).float_seconds()
+  has_timed_start =
+    @tracker.latest_first_piece is not none or @samples.any(sample => sample.items > 0.0)
+  max(@longest_gap * 2, if has_timed_start { 0s } else { @stall_limit }).float_seconds()
 }
 
 fn Meter.add_to_history(edit self, sample: Sample, can_start: Bool) {
@@ -257,7 +204,7 @@ pub fn Meter.predict(self, work: Work) -> Seconds? {
 
   // An item that's under way may have paid its overhead already.
   var unpaid = work
-  if @open_item is not none and work.items > 0 { unpaid.items -= 1 }
+  if @tracker.has_begun_item() and work.items > 0 { unpaid.items -= 1 }
   seconds = Seconds {
     low: @seconds_for(found, Sample.of(unpaid)).low,
     high: @seconds_for(found, Sample.of(work)).high,

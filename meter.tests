@@ -1,3 +1,5 @@
+const stall_limit = 30s
+
 fn Seconds.is_near(self, seconds: F64, part: F64) -> Bool {
   @low.is_near(seconds, seconds * part) and @high.is_near(seconds, seconds * part)
 }
@@ -9,7 +11,7 @@ fn Meter.per_unit(self) -> Seconds {
 }
 
 test "there are no costs until they've been timed" {
-  var meter = Meter()
+  var meter = Meter(stall_limit)
   expect meter.costs() is none
   meter.record(Work { items: 1 }, 0s)
   expect meter.costs() is none
@@ -18,7 +20,7 @@ test "there are no costs until they've been timed" {
 }
 
 test "the overhead is found when it comes at the start of an item that's reported in pieces" {
-  var meter = Meter()
+  var meter = Meter(stall_limit)
   for pieces in [3, 40, 7, 1, 22] {
     meter.record(Work { units: 1000 }, 2s + 100ms)
     for _ in 0..pieces { meter.record(Work { units: 1000 }, 100ms) }
@@ -35,7 +37,7 @@ test "the overhead is found when it comes at the start of an item that's reporte
 }
 
 test "a cost is remembered long after the work that showed it, in bounded memory" {
-  var meter = Meter()
+  var meter = Meter(stall_limit)
   for _ in 0..1000 { meter.record(Work { items: 1 }, 10ms) }
   for _ in 0..20_000 {
     meter.record(Work { items: 1, units: 1_000_000 }, 1010ms)
@@ -46,7 +48,7 @@ test "a cost is remembered long after the work that showed it, in bounded memory
 }
 
 test "after a change of pace, the range runs from the average pace to the new one" {
-  var meter = Meter()
+  var meter = Meter(stall_limit)
   for _ in 0..600 { meter.record(Work { items: 1 }, 100ms) }
   for _ in 0..100 { meter.record(Work { items: 1 }, 300ms) }
   expect meter.per_item().low.is_near(90.0 / 700.0, 1e-9)
@@ -54,7 +56,7 @@ test "after a change of pace, the range runs from the average pace to the new on
 }
 
 test "after speeding up, the range runs from the new pace to the average one" {
-  var meter = Meter()
+  var meter = Meter(stall_limit)
   for _ in 0..200 { meter.record(Work { items: 1 }, 300ms) }
   for _ in 0..400 { meter.record(Work { items: 1 }, 100ms) }
   expect meter.per_item().low.is_near(0.1, 0.001)
@@ -62,7 +64,7 @@ test "after speeding up, the range runs from the new pace to the average one" {
 }
 
 test "an overhead that's split between an item's two ends isn't ruled out" {
-  var meter = Meter()
+  var meter = Meter(stall_limit)
   meter.record(Work { units: 1 }, 1s)
   for _ in 0..100 { meter.record(Work { units: 1 }, 10ms) }
   meter.record(Work { items: 1 }, 1s)
@@ -70,7 +72,7 @@ test "an overhead that's split between an item's two ends isn't ruled out" {
 }
 
 test "reports that arrive in bursts still give both costs" {
-  var meter = Meter()
+  var meter = Meter(stall_limit)
   for (files, size) in [(5, 100), (2, 9000), (30, 10), (3, 4000), (8, 500)] {
     meter.record(Work { items: 1, units: size }, files * (100ms + size * 1ms))
     for _ in 1..files { meter.record(Work { items: 1, units: size }, 0s) }
@@ -80,7 +82,7 @@ test "reports that arrive in bursts still give both costs" {
 }
 
 test "a hiccup doesn't upset a long job" {
-  var meter = Meter()
+  var meter = Meter(stall_limit)
   for _ in 0..3600 { meter.record(Work { items: 1 }, 1s) }
   meter.record(Work { items: 1 }, 11s)
   expect meter.per_item().is_near(1.0, 0.15)
@@ -92,7 +94,7 @@ fn Meter.width_for(self, work: Work) -> F64 {
 }
 
 test "jitter counts for more when there's little work left to even it out" {
-  var meter = Meter()
+  var meter = Meter(stall_limit)
   for i in 0..20 {
     meter.record(Work { items: 1 }, if i % 2 == 0 { 500ms } else { 1500ms })
   }
@@ -101,13 +103,13 @@ test "jitter counts for more when there's little work left to even it out" {
 }
 
 test "no work is predicted to take no time" {
-  var meter = Meter()
+  var meter = Meter(stall_limit)
   meter.record(Work { items: 1 }, 1s)
   expect meter.predict(Work {}) == Seconds { low: 0.0, high: 0.0 }
 }
 
 test "a prediction has a margin even if the work might cost nothing" {
-  var meter = Meter()
+  var meter = Meter(stall_limit)
   for _ in 0..20 { meter.record(Work { items: 1, units: 1000 }, 1s) }
   expect meter.predict(Work { items: 10 }) is some(seconds)
     and seconds.low == 0.0

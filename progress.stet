@@ -9,12 +9,6 @@ pub type Elapsed = Duration where it >= 0s
 // A part of the job's timeline, which counts only timed work, in any stage.
 data Span { start: Elapsed, end: Elapsed }
 
-// What has been reported without being timed, since a stage's latest timed report.
-data Untimed {
-  has_item_end: Bool = false,
-  start_gap: Duration? = none,  // If it left an item under way, how long its start may have taken.
-}
-
 pub type Progress {
   pub readonly weight: Weight,
   pub readonly total: Work,
@@ -24,8 +18,6 @@ pub type Progress {
   pub readonly fraction: F64,  // It's held level if newer costs would make it smaller.
   span: Span?,                 // From the start of its first timed work to the end of its latest.
   spare_units: Count = 0,      // The done units that were skipped when it expected no more items.
-  // The meter only hears of this with the next timed report, since untimed work changes no cost.
-  untimed: Untimed = Untimed {},
 } where done.fits_in(total) and spare_units <= done.units
   claim not (@fraction < 0.0)
 
@@ -36,8 +28,14 @@ pub spec fn Progress.follows(self, earlier: Progress) -> Bool {
     and (@fraction >= earlier.fraction or @fraction.is_nan())
 }
 
-pub fn Progress.new(weight: Weight, total: Work, openness: Openness) -> Progress {
-  Progress { weight, total, openness, done: Work {}, meter: Meter(), fraction: 0.0, span: none }
+pub fn Progress.new(
+  weight: Weight,
+  total: Work,
+  openness: Openness,
+  stall_limit: Duration,
+) -> Progress {
+  meter = Meter(stall_limit)
+  Progress { weight, total, openness, done: Work {}, meter, fraction: 0.0, span: none }
 }
 
 pub fn Progress.is_open(self) -> Bool { @openness is not :closed }
@@ -86,28 +84,24 @@ pub fn Progress.advance(edit self, work: Work, elapsed: Elapsed, timed_before: E
   claim @follows(old self)
   claim @meter.timed == old @meter.timed + elapsed
 
-  if @untimed.has_item_end { @meter.give_up_on_item() }
-  if @untimed.start_gap is some(gap) { @meter.join_item(gap) }
-  @untimed = Untimed {}
   @meter.record(work, elapsed)
   @span = Span { start: @span?.start else timed_before, end: timed_before + elapsed }
   @add_done(work)
 }
 
-// Any overhead that went untimed with the work is taken to be within the stall limit.
-pub fn Progress.advance_untimed(edit self, work: Work, stall_limit: Duration) {
+pub fn Progress.advance_untimed(edit self, work: Work) {
   require not work.is_empty(), work.fits_in(@left())
 
   claim @follows(old self)
 
-  if work.items > 0 {
-    @untimed = Untimed { has_item_end: true }
-  } else if @left().items > 1 or (@is_open() and not @is_caught_up()) {
-    // A missed overhead only matters if another item may have to pay it.
-    @untimed.start_gap = stall_limit
-  }
-
+  // An overhead that's missed with a piece only matters if another item may have to pay it.
+  if work.items > 0 or @may_have_next_item() { @meter.record_untimed(work) }
   @add_done(work)
+}
+
+// Whether an item may follow the one that's under way.
+fn Progress.may_have_next_item(self) -> Bool {
+  @left().items > 1 or (@is_open() and not @is_caught_up())
 }
 
 pub fn Progress.skip(edit self, work: Work) {

@@ -108,7 +108,7 @@ pub fn Job.new(stages: [Stage], now: MonotonicTime, options: Options = Options {
     if by_name.has(stage.name) { fail :duplicate_stage(stage.name) }
     check_total(stage.name, stage.total)
     if stage.openness is :open(some(guess)) { check_total(stage.name, guess) }
-    by_name[stage.name] = Progress(stage.weight, stage.total, stage.openness)
+    by_name[stage.name] = Progress(stage.weight, stage.total, stage.openness, options.stall_limit)
   }
 
   Job { options, stages: by_name, stopwatch: Stopwatch(now) }
@@ -171,7 +171,7 @@ pub fn Job.report(edit self, stage: Str, finished: Work, now: MonotonicTime) fai
     @stages[stage].advance(finished, elapsed, @timed)
     @timed += elapsed
   } else {
-    @stages[stage].advance_untimed(finished, @options.stall_limit)
+    @stages[stage].advance_untimed(finished)
   }
 
   @stopwatch.mark_advance(now)
@@ -484,7 +484,9 @@ pub spec fn Job.micros_timed(self) -> Int {
 
 pub spec fn Job.micros_before_stall(self) -> Int { @timed_before_stall.micros() }
 
-spec fn Job.meter(self, stage: Str) -> meter.Meter? { @stages.get(stage)?.meter }
+spec fn Job.meter(self, stage: Str) -> meter.Meter? {
+  @stages.get(stage).map(found => found.meter.as_last_timed())
+}
 
 pub spec fn Job.is_paused(self) -> Bool { @stopwatch.is_paused }
 
@@ -496,8 +498,11 @@ pub spec fn Job.is_running_at(self, now: MonotonicTime) -> Bool {
 // Whether all that two jobs know of their stages is the same, including the costs.
 pub spec fn Job.has_same_stages(self, other: Job) -> Bool { identical(@stages, other.stages) }
 
+// Whether two jobs give the same costs, and have the same timed work behind them.
 pub spec fn Job.has_same_costs(self, other: Job) -> Bool {
-  every name: Text { identical(@meter(name), other.meter(name)) }
+  every name: Text {
+    identical(@costs(name), other.costs(name)) and identical(@meter(name), other.meter(name))
+  }
 }
 
 pub spec fn Job.has_same_counts(self, other: Job) -> Bool {
