@@ -20,7 +20,7 @@ fn main() {
       :time_left(left) => "{left.low.round_down(1s)} to {left.high.round_up(1s)} left"
       :at_least(low) => "at least {low.round_down(1s)} left"
       :warming_up => "warming up"
-      :stalled(waited) => "stalled for {waited}"
+      :stalled(length) => "stalled for {length}"
       :waiting_for_work => "waiting for work"
       :paused => "paused"
       :complete => "complete"
@@ -122,7 +122,7 @@ fn main() {
 | `open_total(stage, guess)` | Says that more work may be found. The guess replaces any earlier one, and `none` drops it. |
 | `close_total(stage)` | Says that all the work is declared, and drops the guess. |
 | `pause(now)`, `resume(now)` | Stop and restart the job's clock. |
-| `outlook(now)` | Returns `:complete`, `:paused`, `:stalled(waited)`, `:waiting_for_work`, `:warming_up`, `:at_least(low)` or `:time_left(left)`, with `left.low` and `left.high`. |
+| `outlook(now)` | Returns `:complete`, `:paused`, `:stalled(length)`, `:waiting_for_work`, `:warming_up`, `:at_least(low)` or `:time_left(left)`, with `left.low` and `left.high`. |
 | `fraction()` | Returns the fraction done, from 0 to 1. |
 | `costs(stage)` | Returns likely ranges for the seconds per item and per unit. |
 | `done(stage)`, `total(stage)`, `is_open(stage)`, `guess(stage)`, `is_complete()` | Read back what was declared, and what was reported or skipped. |

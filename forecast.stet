@@ -85,9 +85,9 @@ pub fn seconds_left(stages: Map<Text, Progress>, warm_up: Duration) -> Seconds? 
 
 // The time since the last advance may have gone into the work that's left, or may have been lost,
 // so it only comes off the low end.
-pub fn time_left(seconds: Seconds, waited: Duration) -> TimeLeft {
+pub fn time_left(seconds: Seconds, gap: Duration) -> TimeLeft {
   high = to_duration(seconds.high)
-  TimeLeft { low: (to_duration(seconds.low) - waited).clamp(0s, high), high }
+  TimeLeft { low: (to_duration(seconds.low) - gap).clamp(0s, high), high }
 }
 
 // A time that's too long for a Duration, at over 36,000 years, becomes the longest one.

@@ -1,13 +1,9 @@
 // How far one stage has come, and how fast.
 import ./meter { Meter, Seconds }
+import ./timeline { Span }
 import ./work { Count, Openness, Work }
 
 pub type Weight = Int where it >= 1
-
-pub type Elapsed = Duration where it >= 0s
-
-// A part of the job's timeline, which counts only timed work, in any stage.
-data Span { start: Elapsed, end: Elapsed }
 
 pub type Progress {
   pub readonly weight: Weight,
@@ -76,16 +72,15 @@ fn Progress.expected_left(self) -> Work {
   Work { items: expected.items - @done.items, units: expected.units - @done.units }
 }
 
-// elapsed is the time that the work is taken to have needed, and timed_before is the time that all
-// the job's stages were charged before it.
-pub fn Progress.advance(edit self, work: Work, elapsed: Elapsed, timed_before: Elapsed) {
-  require not work.is_empty(), work.fits_in(@left())
+// charged is the time that the work is taken to have needed.
+pub fn Progress.advance(edit self, work: Work, charged: Span) {
+  require not work.is_empty(), work.fits_in(@left()), charged.length() >= 0s
 
   claim @follows(old self)
-  claim @meter.timed == old @meter.timed + elapsed
+  claim @meter.timed == old @meter.timed + charged.length()
 
-  @meter.record(work, elapsed)
-  @span = Span { start: @span?.start else timed_before, end: timed_before + elapsed }
+  @meter.record(work, charged.length())
+  @span = Span { start: @span?.start else charged.start, end: charged.end }
   @add_done(work)
 }
 
@@ -164,7 +159,7 @@ pub fn Progress.part_left(self) -> F64 {
 // How long the rest of the stage should take, or none if it can't tell yet.
 pub fn Progress.time_left(self, warm_up: Duration) -> Seconds? {
   span = try @span
-  if span.end - span.start < warm_up { return none }
+  if span.length() < warm_up { return none }
   @meter.predict(@expected_left())
 }
 

@@ -62,7 +62,8 @@ fn reports_alike(
   proved require job.has_same_stages(other_job) and job.stall_limit() == other_job.stall_limit()
   proved require not job.is_paused() and not other_job.is_paused()
   proved require job.backlog_left_at(now) == other_job.backlog_left_at(other_now)
-  proved require job.every_item_is_done() or job.waited(now) == other_job.waited(other_now)
+  proved require job.every_item_is_done()
+    or job.working_time(now) == other_job.working_time(other_now)
 
   claim result
 
@@ -186,6 +187,15 @@ pub type Call =
   | resume
 
 fn make(edit job: Job, call: Call, now: MonotonicTime) {
+  // A call that's in order starts a backlog's 50 ms if it ends a stall, and never cuts them short.
+  claim if (old job).latest() <= now and (old job).has_stalled_by(now) {
+    job.has_stalled_by(now) or job.backlog_left_at(now) >= 50ms
+  }
+
+  claim if (old job).latest() <= now {
+    job.backlog_left_at(now) >= min((old job).backlog_left_at(now), 50ms)
+  }
+
   match call {
     :report(stage, finished) => job.report(stage, finished, now) catch _ {}
     :skip(stage, skipped) => job.skip(stage, skipped, now) catch _ {}

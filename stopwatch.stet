@@ -15,7 +15,9 @@ pub fn Stopwatch.new(now: MonotonicTime) -> Stopwatch {
 }
 
 // The time since the last advance, including pauses.
-pub fn Stopwatch.silence(self, now: MonotonicTime) -> Duration { max(now, @latest) - @last_advance }
+pub fn Stopwatch.clock_time(self, now: MonotonicTime) -> Duration {
+  max(now, @latest) - @last_advance
+}
 
 // The time since the last advance, leaving out pauses.
 pub fn Stopwatch.working_time(self, now: MonotonicTime) -> Duration {

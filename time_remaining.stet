@@ -7,8 +7,8 @@ must only panic explicitly
 
 import ./forecast
 import ./meter
-import ./progress { Elapsed, Progress }
-import ./stopwatch { Stopwatch }
+import ./progress { Progress }
+import ./timeline { Timeline }
 import ./work
 
 pub type Weight = progress.Weight
@@ -18,11 +18,10 @@ pub type Openness = work.Openness
 pub type TimeLeft = forecast.TimeLeft
 pub type Costs = meter.Costs
 pub type Seconds = meter.Seconds
+pub type Period = timeline.Period
 
 // A weight is the stage's expected share of the job's time, relative to the other stages' weights.
 pub data Stage { name: Text, total: Work, weight: Weight = 1, openness: Openness = :closed }
-
-pub type Period = Duration where it > 0s
 
 pub data Options {
   // How long the job may go without advancing before it's stalled.
@@ -59,24 +58,12 @@ Refusal is Shown {
   }
 }
 
-// When working time is dropped, the work that was done in it may take many calls to report. This is
-// long enough for tens of thousands, or for a tick of a coarse clock.
-const backlog_span = 50ms
-
 // A Job never reads the clock. A call that needs the time takes it, usually `Clock.monotonic()`.
-pub type Job {
-  options: Options,
-  stages: Map<Text, Progress>,
-  stopwatch: Stopwatch,
-  backlog_left: Duration = 0s,  // Reports aren't timed until there's been this much working time.
-  timed: Elapsed = 0s,  // The time that all the stages have been charged.
-  timed_before_stall: Elapsed = 0s,  // The part of that from before the latest stall ended.
-}
-  claim every pub method { @options == old @options }
-  claim @timed.micros() == @micros_timed()
-  // Only time that has passed is charged, so no sum of it is too long for a Duration.
-  claim @timed.micros() + @waited(@stopwatch.latest).micros()
-    <= (@stopwatch.latest - MonotonicTime.distant_past()).micros()
+pub type Job { stages: Map<Text, Progress>, timeline: Timeline }
+  claim every pub method {
+    @stall_limit() == (old self).stall_limit() and @warm_up() == (old self).warm_up()
+  }
+  claim @timeline.timed.micros() == @micros_timed()
 
 pub fn Job.new(stages: [Stage], now: MonotonicTime, options: Options = Options {}) -> Job
     fails Refusal {
@@ -94,10 +81,12 @@ pub fn Job.new(stages: [Stage], now: MonotonicTime, options: Options = Options {
     }
   }
 
-  claim if succeeds { result.last_advance() == now and result.options == options }
   claim if succeeds {
-    not result.stopwatch.is_paused and result.is_waiting_from(now, 0s)
+    result.stall_limit() == options.stall_limit and result.warm_up() == options.warm_up
   }
+
+  claim if succeeds { result.last_advance() == now }
+  claim if succeeds { not result.is_paused() and result.is_counting_from(now, 0s) }
 
   var by_name = Map<Text, Progress>()
   for at, stage in stages {
@@ -111,7 +100,7 @@ pub fn Job.new(stages: [Stage], now: MonotonicTime, options: Options = Options {
     by_name[stage.name] = Progress(stage.weight, stage.total, stage.openness, options.stall_limit)
   }
 
-  Job { options, stages: by_name, stopwatch: Stopwatch(now) }
+  Job { stages: by_name, timeline: Timeline(options.stall_limit, options.warm_up, now) }
 }
 
 // A stage without items counts as finished, so its units would never be waited for.
@@ -135,46 +124,28 @@ pub fn Job.report(edit self, stage: Str, finished: Work, now: MonotonicTime) fai
   claim every name: Text { @openness(name) == (old self).openness(name) }
   claim every name: Text { name == stage or @done(name) == (old self).done(name) }
   claim if succeeds and not finished.is_empty() {
-    @last_advance() == max(now, old @stopwatch.latest) and @is_waiting_from(@last_advance(), 0s)
+    @last_advance() == max(now, (old self).latest()) and @is_counting_from(@last_advance(), 0s)
   }
 
-  claim @stopwatch.is_paused == old @stopwatch.is_paused
+  claim @is_paused() == (old self).is_paused()
   claim not (@fraction_done() < (old self).fraction_done()) by {
     forecast.share_grows((old @stages).entry_list(), @stages.entry_list(), 0.0, 0.0, 0.0)
   }
 
-  claim if old @stopwatch.is_paused {
-    every name: Text { identical(@meter(name), (old self).meter(name)) }
-  }
-
+  claim if (old self).is_paused() { @has_same_costs(old self) }
   claim if (old self).every_item_is_done() { @has_same_costs(old self) }
 
   // No stall is ever timed as work, either by the report that ends it or by a later one.
-  claim if (old self).waited(now) > @options.stall_limit { @has_same_costs(old self) }
-  claim @micros_timed() - (old self).micros_timed() <= (old self).waited(now).micros()
+  claim if (old self).working_time(now) > @stall_limit() { @has_same_costs(old self) }
+  claim @micros_timed() - (old self).micros_timed() <= (old self).working_time(now).micros()
 
   found = @stage_with_room(stage, finished)
   if finished.is_empty() { return }
 
-  // An idle job's last units may still come in. The first test is only there to spare most reports
-  // a look at every stage.
-  is_idle = found.is_caught_up() and @is_idle()
-  elapsed = if is_idle { 0s } else { @stopwatch.working_time(now) }
-  drops_time = @stopwatch.is_paused or elapsed > @options.stall_limit
-
-  // Some of a backlog was done in the time that was dropped, so it would make the stage look fast.
-  is_timed = not is_idle and not drops_time and elapsed >= @backlog_left
-  @end_silence(elapsed)
-  if @stopwatch.is_paused { @backlog_left = backlog_span }
-
-  if is_timed {
-    @stages[stage].advance(finished, elapsed, @timed)
-    @timed += elapsed
-  } else {
-    @stages[stage].advance_untimed(finished)
+  match @timeline.report(now, @is_idle_given(found)) {
+    some(charged) => @stages[stage].advance(finished, charged)
+    none => @stages[stage].advance_untimed(finished)
   }
-
-  @stopwatch.mark_advance(now)
 }
 
 // Adds work that a stage didn't need to do. It counts as done, but is never timed, and the next
@@ -193,10 +164,10 @@ pub fn Job.skip(edit self, stage: Str, skipped: Work, now: MonotonicTime) fails 
   claim every name: Text { @openness(name) == (old self).openness(name) }
   claim every name: Text { name == stage or @done(name) == (old self).done(name) }
   claim if succeeds and not skipped.is_empty() {
-    @last_advance() == max(now, old @stopwatch.latest) and @is_waiting_from(@last_advance(), 0s)
+    @last_advance() == max(now, (old self).latest()) and @is_counting_from(@last_advance(), 0s)
   }
 
-  claim @stopwatch.is_paused == old @stopwatch.is_paused
+  claim @is_paused() == (old self).is_paused()
   claim not (@fraction_done() < (old self).fraction_done()) by {
     forecast.share_grows((old @stages).entry_list(), @stages.entry_list(), 0.0, 0.0, 0.0)
   }
@@ -205,26 +176,13 @@ pub fn Job.skip(edit self, stage: Str, skipped: Work, now: MonotonicTime) fails 
   claim @has_same_costs(old self) and @micros_timed() == (old self).micros_timed()
   claim (old self).has_stalled_by(now) or @micros_before_stall() == (old self).micros_before_stall()
 
-  if @stopwatch.is_paused { return @report(stage, skipped, now) }
+  if @timeline.is_paused() { return @report(stage, skipped, now) }
 
   found = @stage_with_room(stage, skipped)
   if skipped.is_empty() { return }
 
-  is_idle = found.is_caught_up() and @is_idle()
-  if not is_idle { @end_silence(@stopwatch.working_time(now)) }
+  @timeline.skip(now, @is_idle_given(found))
   @stages[stage].skip(skipped)
-  @stopwatch.mark_advance(now)
-}
-
-// Accounts for the working time since the job last advanced. A stall restarts the warm-up, and may
-// have left a backlog.
-fn Job.end_silence(edit self, elapsed: Duration) {
-  if elapsed > @options.stall_limit {
-    @timed_before_stall = @timed
-    @backlog_left = backlog_span
-  } else {
-    @backlog_left = max(@backlog_left - elapsed, 0s)
-  }
 }
 
 fn Job.stage_with_room(self, stage: Str, more: Work) -> read Progress fails Refusal {
@@ -246,11 +204,11 @@ pub fn Job.revise(edit self, stage: Str, total: Work, now: MonotonicTime) fails 
   claim every name: Text { @openness(name) == (old self).openness(name) }
   claim @has_same_costs(old self)
   claim @last_advance() == (old self).last_advance()
-  claim @stopwatch.is_paused == old @stopwatch.is_paused
+  claim @is_paused() == (old self).is_paused()
   claim if succeeds and (old self).every_item_is_done() {
-    @is_waiting_from(max(now, old @stopwatch.latest), 0s)
+    @is_counting_from(max(now, (old self).latest()), 0s)
   } else {
-    @stopwatch == old @stopwatch
+    @has_same_clock(old self)
   }
 
   claim if @openness(stage) is some(:open(_)) {
@@ -267,12 +225,10 @@ pub fn Job.revise(edit self, stage: Str, total: Work, now: MonotonicTime) fails 
   found.revise(total)
 
   if was_idle {
-    // A job that had nothing to do wasn't being slow.
-    @stopwatch.discard_working_time(now)
-    if was_complete { @backlog_left = backlog_span }
-  } else if found.is_caught_up() and @is_idle() {
-    // This ends any stall, which still counts when more work comes.
-    @end_silence(@stopwatch.working_time(now))
+    @timeline.drop_idle_time(now)
+    if was_complete { @timeline.reopen() }
+  } else if @is_idle_given(found) {
+    @timeline.become_idle(now)
   }
 }
 
@@ -287,13 +243,13 @@ pub fn Job.open_total(edit self, stage: Str, guess: Work?) fails Refusal {
     name == stage or @openness(name) == (old self).openness(name)
   }
 
-  claim @has_same_counts(old self) and @has_same_costs(old self) and @stopwatch == old @stopwatch
+  claim @has_same_counts(old self) and @has_same_costs(old self) and @has_same_clock(old self)
 
   was_complete = @is_complete()
   edit found = @stages.get(stage) else fail :unknown_stage(stage)
   if guess is some(total) { check_total(stage, total) }
   found.set_openness(:open(guess))
-  if was_complete { @backlog_left = backlog_span }
+  if was_complete { @timeline.reopen() }
 }
 
 // Says that all of a stage's work has been declared. Closing a closed total does nothing.
@@ -304,7 +260,7 @@ pub fn Job.close_total(edit self, stage: Str) fails Refusal {
     name == stage or @openness(name) == (old self).openness(name)
   }
 
-  claim @has_same_counts(old self) and @has_same_costs(old self) and @stopwatch == old @stopwatch
+  claim @has_same_counts(old self) and @has_same_costs(old self) and @has_same_clock(old self)
 
   edit found = @stages.get(stage) else fail :unknown_stage(stage)
   found.set_openness(:closed)
@@ -313,18 +269,18 @@ pub fn Job.close_total(edit self, stage: Str) fails Refusal {
 // Pausing a job that's paused does nothing, and nor does resuming one that isn't.
 pub fn Job.pause(edit self, now: MonotonicTime) {
   claim identical(@stages, old @stages) and @last_advance() == (old self).last_advance()
-  claim @stopwatch.is_paused
-  claim @is_waiting_from(max(now, old @stopwatch.latest), (old self).waited(now))
+  claim @is_paused()
+  claim @is_counting_from(max(now, (old self).latest()), (old self).working_time(now))
 
-  @stopwatch.set_paused(true, now)
+  @timeline.set_paused(true, now)
 }
 
 pub fn Job.resume(edit self, now: MonotonicTime) {
   claim identical(@stages, old @stages) and @last_advance() == (old self).last_advance()
-  claim not @stopwatch.is_paused
-  claim @is_waiting_from(max(now, old @stopwatch.latest), (old self).waited(now))
+  claim not @is_paused()
+  claim @is_counting_from(max(now, (old self).latest()), (old self).working_time(now))
 
-  @stopwatch.set_paused(false, now)
+  @timeline.set_paused(false, now)
 }
 
 // The work that has been reported or skipped for a stage, or none if there's no such stage.
@@ -365,8 +321,11 @@ pub fn Job.is_complete(self) -> Bool {
   @stages.all((_, stage) => stage.is_finished())
 }
 
-// Whether the job is complete or waiting for work. Its time doesn't count in either case.
+// Whether the job is complete or waiting for work. Its last units may still come in.
 fn Job.is_idle(self) -> Bool { @stages.all((_, stage) => stage.is_caught_up()) }
+
+// The same, but spares most calls a look at every stage, since the one at hand usually has work.
+fn Job.is_idle_given(self, stage: Progress) -> Bool { stage.is_caught_up() and @is_idle() }
 
 // The fraction done, from 0 to 1. Stages count by their weights, and the work in a stage counts by
 // the time that it takes. It only goes back when a total is opened or closed, a closed one is
@@ -380,42 +339,36 @@ pub fn Job.fraction(self) -> F64 {
 
 pub fn Job.outlook(self, now: MonotonicTime) -> Outlook {
   claim (result is :complete) == @is_over()
-  claim (result is :paused) == (@stopwatch.is_paused and not @is_over())
+  claim (result is :paused) == (@is_paused() and not @is_over())
   claim (result is :stalled(_))
-    == (@waited(now) > @options.stall_limit
-      and not @stopwatch.is_paused
-      and not @every_item_is_done())
-  claim if result is :stalled(waited) { waited == @waited(now) and waited > @options.stall_limit }
-  claim if result.offers_time() { @micros_timed() >= @options.warm_up.micros() }
+    == (@working_time(now) > @stall_limit() and not @is_paused() and not @every_item_is_done())
+  claim if result is :stalled(length) { length == @working_time(now) and length > @stall_limit() }
+  claim if result.offers_time() { @micros_timed() >= @warm_up().micros() }
   claim if result is :time_left(left) { 0s <= left.low <= left.high }
-  claim if now - @last_advance() > @options.stall_limit { not result.offers_time() }
+  claim if now - @last_advance() > @stall_limit() { not result.offers_time() }
   claim if result is :time_left(_) { @every_open_total_has_standing_guess() }
   claim if result is :at_least(low) { low >= 0s }
 
   if @is_complete() { return :complete }
 
-  if @stopwatch.is_paused { return :paused }
-  is_waiting = @is_idle()
-  waited = if is_waiting { 0s } else { @stopwatch.working_time(now) }
-  if waited > @options.stall_limit { return :stalled(waited) }
+  if @timeline.is_paused() { return :paused }
 
-  seconds = @seconds_left(now) else return if is_waiting { :waiting_for_work } else { :warming_up }
-  left = forecast.time_left(seconds, waited)
+  is_waiting = @is_idle()
+  gap = @timeline.gap(now, is_waiting)
+  if @timeline.is_stall(gap) { return :stalled(gap) }
+
+  no_estimate: Outlook = if is_waiting { :waiting_for_work } else { :warming_up }
+  if not @timeline.is_warm(now) { return no_estimate }
+  seconds = forecast.seconds_left(@stages, @timeline.warm_up) else return no_estimate
+  left = forecast.time_left(seconds, gap)
   if not @stages.any((_, stage) => stage.is_unbounded()) { return :time_left(left) }
   if is_waiting { :waiting_for_work } else { :at_least(left.low) }
 }
 
-// The time left as of the last advance, or none if the job has yet to warm up.
-fn Job.seconds_left(self, now: MonotonicTime) -> Seconds? {
-  // After a long pause or wait for work, the job has to show that it can still advance.
-  if @stopwatch.silence(now) > @options.stall_limit { return none }
+// The claims above and in proved.stet are written in terms of these definitions, which are never
+// compiled.
 
-  // After a stall, it has to show that it can keep going.
-  if @timed - @timed_before_stall < @options.warm_up { return none }
-  forecast.seconds_left(@stages, @options.warm_up)
-}
-
-// The claims above are written in terms of these definitions, which are never compiled.
+// Counts and totals
 
 pub spec fn Job.every_item_is_done(self) -> Bool {
   every _, stage in @stages { stage.done.items == stage.total.items }
@@ -425,19 +378,12 @@ pub spec fn Job.is_over(self) -> Bool {
   @every_item_is_done() and every _, stage in @stages { stage.openness is :closed }
 }
 
+pub spec fn Job.openness(self, stage: Str) -> Openness? { @stages.get(stage)?.openness }
+
 pub spec fn Job.every_open_total_has_standing_guess(self) -> Bool {
   every _, stage in @stages {
     if stage.openness is :open(guess) { guess is some(size) and size.items > stage.total.items }
   }
-}
-
-pub spec fn Job.openness(self, stage: Str) -> Openness? { @stages.get(stage)?.openness }
-
-pub spec fn Outlook.offers_time(self) -> Bool { self is :time_left(_) | :at_least(_) }
-
-// What `fraction` returns, or NaN where it would panic.
-pub spec fn Job.fraction_done(self) -> F64 {
-  if @is_over() { 1.0 } else { forecast.fraction_of(@stages) }
 }
 
 pub spec fn Job.has_room(self, stage: Str, more: Work) -> Bool {
@@ -447,56 +393,76 @@ pub spec fn Job.has_room(self, stage: Str, more: Work) -> Bool {
     and done.units + more.units <= total.units
 }
 
-// When some work was last reported or skipped, or else when the job began.
-pub spec fn Job.last_advance(self) -> MonotonicTime { @stopwatch.last_advance }
-
-// How long the job has run without advancing.
-pub spec fn Job.waited(self, now: MonotonicTime) -> Duration { @stopwatch.working_time(now) }
-
-// Whether the job is stalled, or was when its pause began.
-pub spec fn Job.has_stalled_by(self, now: MonotonicTime) -> Bool {
-  @waited(now) > @options.stall_limit and not @every_item_is_done()
-}
-
-// The latest time that the job's clock has been given.
-pub spec fn Job.latest(self) -> MonotonicTime { @stopwatch.latest }
-
-// How much more working time has to pass before a report is timed, if this is positive.
-pub spec fn Job.backlog_left_at(self, now: MonotonicTime) -> Duration {
-  if @every_item_is_done() { @backlog_left } else { @backlog_left - @waited(now) }
-}
-
-// Whether the job's clock stands at start, with so_far of waiting that grows unless it's paused.
-spec fn Job.is_waiting_from(self, start: MonotonicTime, so_far: Duration) -> Bool {
-  @stopwatch.latest == start and every now: MonotonicTime {
-    @waited(now) == if @stopwatch.is_paused { so_far } else { so_far + max(now - start, 0s) }
+pub spec fn Job.has_same_counts(self, other: Job) -> Bool {
+  every name: Text {
+    @total(name) == other.total(name) and @done(name) == other.done(name)
   }
 }
 
-pub spec fn Job.stall_limit(self) -> Duration { @options.stall_limit }
+// Options
 
-pub spec fn Job.warm_up(self) -> Duration { @options.warm_up }
+pub spec fn Job.stall_limit(self) -> Duration { @timeline.stall_limit }
+
+pub spec fn Job.warm_up(self) -> Duration { @timeline.warm_up }
+
+// The job's clock
+
+pub spec fn Job.is_paused(self) -> Bool { @timeline.stopwatch.is_paused }
+
+// The latest time that the job's clock has been given.
+pub spec fn Job.latest(self) -> MonotonicTime { @timeline.stopwatch.latest }
+
+// When some work was last reported or skipped, or else when the job began.
+pub spec fn Job.last_advance(self) -> MonotonicTime { @timeline.stopwatch.last_advance }
+
+// Whether the job is running, and has been given no time that's later than now.
+pub spec fn Job.is_running_at(self, now: MonotonicTime) -> Bool {
+  not @is_paused() and @latest() <= now
+}
+
+// How long the job has run without advancing.
+pub spec fn Job.working_time(self, now: MonotonicTime) -> Duration {
+  @timeline.stopwatch.working_time(now)
+}
+
+// Whether the job's clock stands at start, with so_far of working time that grows unless it's
+// paused.
+spec fn Job.is_counting_from(self, start: MonotonicTime, so_far: Duration) -> Bool {
+  @latest() == start and every now: MonotonicTime {
+    @working_time(now) == if @is_paused() { so_far } else { so_far + max(now - start, 0s) }
+  }
+}
+
+spec fn Job.has_same_clock(self, other: Job) -> Bool {
+  @timeline.stopwatch == other.timeline.stopwatch
+}
+
+// Stalls and backlogs
+
+// Whether the job is stalled, or was when its pause began.
+pub spec fn Job.has_stalled_by(self, now: MonotonicTime) -> Bool {
+  @working_time(now) > @stall_limit() and not @every_item_is_done()
+}
+
+// How much more working time has to pass before a report is timed, if this is positive.
+pub spec fn Job.backlog_left_at(self, now: MonotonicTime) -> Duration {
+  left = @timeline.backlog_left
+  if @every_item_is_done() { left } else { left - @working_time(now) }
+}
+
+// Timed work and costs
 
 // All the time that the stages have been charged.
 pub spec fn Job.micros_timed(self) -> Int {
   @stages.entry_list().sum(stage => stage.value.meter.timed.micros())
 }
 
-pub spec fn Job.micros_before_stall(self) -> Int { @timed_before_stall.micros() }
+// The part of that from before the latest stall ended.
+pub spec fn Job.micros_before_stall(self) -> Int { @timeline.timed_before_stall.micros() }
 
 spec fn Job.meter(self, stage: Str) -> meter.Meter? {
   @stages.get(stage).map(found => found.meter.as_last_timed())
 }
-
-pub spec fn Job.is_paused(self) -> Bool { @stopwatch.is_paused }
-
-// Whether the job is running, and has been given no time that's later than now.
-pub spec fn Job.is_running_at(self, now: MonotonicTime) -> Bool {
-  not @stopwatch.is_paused and @stopwatch.latest <= now
-}
-
-// Whether all that two jobs know of their stages is the same, including the costs.
-pub spec fn Job.has_same_stages(self, other: Job) -> Bool { identical(@stages, other.stages) }
 
 // Whether two jobs give the same costs, and have the same timed work behind them.
 pub spec fn Job.has_same_costs(self, other: Job) -> Bool {
@@ -505,8 +471,14 @@ pub spec fn Job.has_same_costs(self, other: Job) -> Bool {
   }
 }
 
-pub spec fn Job.has_same_counts(self, other: Job) -> Bool {
-  every name: Text {
-    @total(name) == other.total(name) and @done(name) == other.done(name)
-  }
+// Whether all that two jobs know of their stages is the same, including the costs.
+pub spec fn Job.has_same_stages(self, other: Job) -> Bool { identical(@stages, other.stages) }
+
+// What the user is shown
+
+// What `fraction` returns, or NaN where it would panic.
+pub spec fn Job.fraction_done(self) -> F64 {
+  if @is_over() { 1.0 } else { forecast.fraction_of(@stages) }
 }
+
+pub spec fn Outlook.offers_time(self) -> Bool { self is :time_left(_) | :at_least(_) }

@@ -34,7 +34,7 @@ fn describe(outlook: Outlook) -> Text {
     :at_least(low) => "at least {low.round_down(1s)} left"
     :waiting_for_work => "waiting for work"
     :paused => "paused"
-    :stalled(waited) => "stalled for {waited.round_down(1s)}"
+    :stalled(length) => "stalled for {length.round_down(1s)}"
     :complete => "complete"
   }
 }
