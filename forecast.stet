@@ -2,7 +2,7 @@
 part proofs/fraction
 
 import ./fit { has_no_minus }
-import ./meter { Seconds }
+import ./meter { Seconds, no_time }
 import ./progress { Progress }
 
 // A weight is only the caller's guess, so a time that rests on one may be off by this factor.
@@ -50,42 +50,52 @@ pub spec fn share_done(stages: [MapEntry<Text, Progress>], done: F64, whole: F64
   share_done(stages[1..], done + F64(stage.weight) * stage.fraction, whole + F64(stage.weight))
 }
 
-// The time left as of the last advance, or none if too little work has been timed. A stage that
-// can't predict its own time is given as much for its weight as the others take for theirs.
+// The time left as of the last advance, or none if too little work has been timed.
 pub fn seconds_left(stages: Map<Text, Progress>, warm_up: Duration) -> Seconds? {
-  var left = Seconds { low: 0.0, high: 0.0 }, known = left, overhead = left
-  var known_weight = 0.0, unknown_weight = 0.0, needs_weights = false
-  var timed_for_known = 0s  // The timed work behind known.
+  var predicted = no_time, lenders = Lenders {}, borrowers = Borrowers {}
   for _, stage in stages {
-    weight = F64(stage.weight)
-    if stage.whole_time(warm_up) is some(whole) {
-      timed_for_known += stage.meter.timed
-      known = known.plus(whole)
-      known_weight += weight
-    }
-
-    if not stage.expects_more() { continue }
-    match stage.time_left(warm_up) {
-      some(seconds) => left = left.plus(seconds)
-      none => {
-        needs_weights = true
-        unknown_weight += weight * stage.part_left()
-        if stage.overhead_left(warm_up) is some(seconds) { overhead = overhead.plus(seconds) }
+    match stage.stage_time(warm_up) {
+      :predicted(prediction) => {
+        predicted = predicted.plus(prediction.left)
+        if prediction.whole is some(whole) { lenders.add(stage, whole) }
       }
+      :rests_on_weight => borrowers.add(stage, warm_up)
     }
   }
 
-  if not needs_weights { return left }
-  if timed_for_known < warm_up { return none }
+  if borrowers.is_empty { return predicted }
+  if lenders.timed < warm_up { return none }
+  predicted.plus(borrowers.borrow_from(lenders))
+}
 
-  // What those stages' items have been seen to cost outranks a guess, which may cover their units.
-  guess = known.times(unknown_weight / known_weight).widened(weight_doubt)
-  left.plus(Seconds { low: max(guess.low, overhead.low), high: guess.high + overhead.high })
+// The stages that know their whole time, and so show how much time goes with a weight.
+data Lenders { weight: F64 = 0.0, whole: Seconds = no_time, timed: Duration = 0s }
+
+fn Lenders.add(edit self, stage: Progress, whole: Seconds) {
+  @weight += F64(stage.weight)
+  @whole = @whole.plus(whole)
+  @timed += stage.meter.timed
+}
+
+// The stages that rest on their weights.
+data Borrowers { is_empty: Bool = true, weight_left: F64 = 0.0, overhead_left: Seconds = no_time }
+
+fn Borrowers.add(edit self, stage: Progress, warm_up: Duration) {
+  @is_empty = false
+  @weight_left += F64(stage.weight) * stage.part_left()
+  if stage.overhead_left(warm_up) is some(seconds) { @overhead_left = @overhead_left.plus(seconds) }
+}
+
+// They're given as much time for their weight as the lenders take for theirs. What their items have
+// been seen to cost outranks that guess, which may cover only their units.
+fn Borrowers.borrow_from(self, lenders: Lenders) -> Seconds {
+  guess = lenders.whole.times(@weight_left / lenders.weight).widened(weight_doubt)
+  Seconds { low: max(guess.low, @overhead_left.low), high: guess.high + @overhead_left.high }
 }
 
 // The time since the last advance may have gone into the work that's left, or may have been lost,
 // so it only comes off the low end.
-pub fn time_left(seconds: Seconds, gap: Duration) -> TimeLeft {
+pub fn count_down(seconds: Seconds, gap: Duration) -> TimeLeft {
   high = to_duration(seconds.high)
   TimeLeft { low: (to_duration(seconds.low) - gap).clamp(0s, high), high }
 }

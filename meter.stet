@@ -23,6 +23,8 @@ const least_margin = 0.1
 // A likely range, in seconds.
 pub data Seconds { low: F64, high: F64 }
 
+pub const no_time = Seconds { low: 0.0, high: 0.0 }
+
 pub fn Seconds.plus(self, other: Seconds) -> Seconds {
   Seconds { low: @low + other.low, high: @high + other.high }
 }
@@ -169,8 +171,8 @@ pub fn Meter.costs(self) -> Costs? {
 
   found = try @fit
   Costs {
-    per_item: @seconds_for(found, Sample { items: 1.0 }),
-    per_unit: if @all.units > 0.0 { @seconds_for(found, Sample { units: 1.0 }) } else { none },
+    per_item: @at_either_pace(found, Sample { items: 1.0 }),
+    per_unit: if @all.units > 0.0 { @at_either_pace(found, Sample { units: 1.0 }) } else { none },
   }
 }
 
@@ -206,8 +208,8 @@ pub fn Meter.predict(self, work: Work) -> Seconds? {
   var unpaid = work
   if @tracker.has_begun_item() and work.items > 0 { unpaid.items -= 1 }
   seconds = Seconds {
-    low: @seconds_for(found, Sample.of(unpaid)).low,
-    high: @seconds_for(found, Sample.of(work)).high,
+    low: @at_either_pace(found, Sample.of(unpaid)).low,
+    high: @at_either_pace(found, Sample.of(work)).high,
   }
 
   if seconds.high == 0.0 { return seconds }
@@ -219,7 +221,7 @@ pub fn Meter.predict(self, work: Work) -> Seconds? {
 }
 
 // Covers each balance of the costs that fits, at both the average pace and the recent one.
-fn Meter.seconds_for(self, found: Fit, work: Sample) -> Seconds {
+fn Meter.at_either_pace(self, found: Fit, work: Sample) -> Seconds {
   claim if found.has_no_minus() and work.has_no_minus() { result.is_sound() }
 
   if @recent.seconds == 0.0 { return at_average_pace(found, work) }

@@ -1,5 +1,5 @@
 // How far one stage has come, and how fast.
-import ./meter { Meter, Seconds }
+import ./meter { Meter, Seconds, no_time }
 import ./timeline { Span }
 import ./work { Count, Openness, Work }
 
@@ -54,7 +54,7 @@ fn Progress.expected(self) -> Work {
   Work { items: guess.items, units: max(guess.units, @total.units) }
 }
 
-pub fn Progress.expects_more(self) -> Bool { @done.items < @expected().items }
+fn Progress.expects_more(self) -> Bool { @done.items < @expected().items }
 
 // Items alone decide this, since a file may turn out to be smaller than it was declared to be.
 pub fn Progress.is_caught_up(self) -> Bool { @done.items == @total.items }
@@ -150,29 +150,23 @@ fn Progress.least_fraction(self) -> F64 {
   if whole.units == 0 { items } else { min(items, F64(@done.units) / F64(whole.units)) }
 }
 
-// The part of the stage's weight that's still to do. An unbounded stage's fraction isn't kept up to
-// date, so this uses the one that closing would give.
-pub fn Progress.part_left(self) -> F64 {
-  1.0 - if @is_unbounded() { @least_fraction() } else { @fraction }
+// A stage either predicts its own time, or rests on its weight until it can.
+pub type StageTime = predicted(Prediction) | rests_on_weight
+
+pub data Prediction {
+  left: Seconds,
+  whole: Seconds?,  // From its start to its end, or none if there's no telling what's done took.
 }
 
-// How long the rest of the stage should take, or none if it can't tell yet.
-pub fn Progress.time_left(self, warm_up: Duration) -> Seconds? {
-  span = try @span
-  if span.length() < warm_up { return none }
+pub fn Progress.stage_time(self, warm_up: Duration) -> StageTime {
+  left = @predict_rest(warm_up) else return :rests_on_weight
+  :predicted(Prediction { left, whole: @time_for_done().map(done => left.plus(done)) })
+}
+
+fn Progress.predict_rest(self, warm_up: Duration) -> Seconds? {
+  if not @expects_more() { return no_time }
+  if (try @span).length() < warm_up { return none }
   @meter.predict(@expected_left())
-}
-
-// How long the items that are left should take without their units, or none if it can't tell yet.
-pub fn Progress.overhead_left(self, warm_up: Duration) -> Seconds? {
-  if @meter.timed < warm_up { return none }
-  @meter.predict(Work { items: @expected_left().items })
-}
-
-// How long the stage takes from start to end, or none if it can't tell yet.
-pub fn Progress.whole_time(self, warm_up: Duration) -> Seconds? {
-  if not @expects_more() { return @time_for_done() }
-  (try @time_left(warm_up)).plus(try @time_for_done())
 }
 
 // Skipped work counts at what it would have cost, since the other stages may not skip any. Spare
@@ -180,4 +174,16 @@ pub fn Progress.whole_time(self, warm_up: Duration) -> Seconds? {
 fn Progress.time_for_done(self) -> Seconds? {
   without_spare = Work { ..@done, units: @done.units - @spare_units }
   @meter.average_time(@done) else @meter.average_time(without_spare)
+}
+
+// The part of the stage's weight that's still to do. An unbounded stage's fraction isn't kept up to
+// date, so this uses the one that closing would give.
+pub fn Progress.part_left(self) -> F64 {
+  1.0 - if @is_unbounded() { @least_fraction() } else { @fraction }
+}
+
+// How long the items that are left should take without their units, or none if it can't tell yet.
+pub fn Progress.overhead_left(self, warm_up: Duration) -> Seconds? {
+  if @meter.timed < warm_up { return none }
+  @meter.predict(Work { items: @expected_left().items })
 }

@@ -360,7 +360,7 @@ pub fn Job.outlook(self, now: MonotonicTime) -> Outlook {
   no_estimate: Outlook = if is_waiting { :waiting_for_work } else { :warming_up }
   if not @timeline.is_warm(now) { return no_estimate }
   seconds = forecast.seconds_left(@stages, @timeline.warm_up) else return no_estimate
-  left = forecast.time_left(seconds, gap)
+  left = forecast.count_down(seconds, gap)
   if not @stages.any((_, stage) => stage.is_unbounded()) { return :time_left(left) }
   if is_waiting { :waiting_for_work } else { :at_least(left.low) }
 }
