@@ -9,11 +9,11 @@ pub type Progress {
   pub readonly weight: Weight,
   pub readonly total: Work,
   pub readonly openness: Openness,
-  pub readonly done: Work,
+  pub readonly done: Work = Work {},
   pub readonly meter: Meter,
-  pub readonly fraction: F64,  // It's held level if newer costs would make it smaller.
-  span: Span?,                 // From the start of its first timed work to the end of its latest.
-  spare_units: Count = 0,      // The done units that were skipped when it expected no more items.
+  pub readonly fraction: F64 = 0.0,  // It's held level if newer costs would make it smaller.
+  span: Span? = none,  // From the start of its first timed work to the end of its latest.
+  spare_units: Count = 0,  // The done units that were skipped when it expected no more items.
 } where done.fits_in(total) and spare_units <= done.units
   claim not (@fraction < 0.0)
 
@@ -30,8 +30,7 @@ pub fn Progress.new(
   openness: Openness,
   stall_limit: Duration,
 ) -> Progress {
-  meter = Meter(stall_limit)
-  Progress { weight, total, openness, done: Work {}, meter, fraction: 0.0, span: none }
+  Progress { weight, total, openness, meter: Meter(stall_limit) }
 }
 
 pub fn Progress.is_open(self) -> Bool { @openness is not :closed }
