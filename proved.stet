@@ -187,15 +187,6 @@ pub type Call =
   | resume
 
 fn make(edit job: Job, call: Call, now: MonotonicTime) {
-  // A call that's in order starts a backlog's 50 ms if it ends a stall, and never cuts them short.
-  claim if (old job).latest() <= now and (old job).has_stalled_by(now) {
-    job.has_stalled_by(now) or job.backlog_left_at(now) >= 50ms
-  }
-
-  claim if (old job).latest() <= now {
-    job.backlog_left_at(now) >= min((old job).backlog_left_at(now), 50ms)
-  }
-
   match call {
     :report(stage, finished) => job.report(stage, finished, now) catch _ {}
     :skip(stage, skipped) => job.skip(stage, skipped, now) catch _ {}
@@ -262,8 +253,25 @@ pub fn backlog_is_never_timed(
 
     if time < now or time - stalled_at >= 50ms { break }
     now = time
-    make(edit later, call, now)
+    make_in_order(edit later, call, now)
   }
 
   proof_only(later.has_same_costs(job))
+}
+
+// A call starts a backlog's 50 ms if it ends a stall, and never cuts them short.
+fn make_in_order(edit job: Job, call: Call, now: MonotonicTime) {
+  proved require job.latest() <= now
+
+  claim if (old job).has_stalled_by(now) {
+    job.has_stalled_by(now) or job.backlog_left_at(now) >= 50ms
+  }
+
+  claim job.backlog_left_at(now) >= min((old job).backlog_left_at(now), 50ms)
+  claim job.latest() <= now
+  claim if (old job).has_stalled_by(now) or (old job).backlog_left_at(now) > 0s {
+    job.has_same_costs(old job)
+  }
+
+  make(edit job, call, now)
 }
