@@ -35,6 +35,13 @@ test "four workers that report whole files get a range that holds the truth" {
   expect coverage(reports, 7s, 61s) >= 0.9
 }
 
+test "four workers that report pieces only get a narrow range once the tiny files have begun" {
+  speed = Speed { per_file: 80ms, per_megabyte: 80ms }
+  var run = Run(copy_in_pieces(large_then_tiny(), speed, workers: 4))
+  expect run.range_at(57s) is some(left) and left.low < 5s and 324s < left.high < 325s
+  expect run.holds_at(65s, 57.5s) and run.is_narrow_at(65s)
+}
+
 test "one worker gets a narrow range from the same files" {
   var run = Run(copy_files(large_then_tiny(), usual_speed))
   expect run.holds_at(57s, 65.5s) and run.is_narrow_at(57s)
