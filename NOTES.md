@@ -18,12 +18,12 @@
 - A stage is finished when its total is closed and its items are done, even if some of its declared units never came. A job with no items and no open total is complete. Revising or opening a total can reopen a complete job.
 - A closed stage with no work has no part in the fraction, and joins it at 0 if it's opened.
 - A finished stage that's opened keeps its own fraction of 1, until it's closed or given a new guess that stands. An unfinished job's fraction is at most 0.999999.
-- Giving the guess that a total already has does nothing. A guess that doesn't stand is kept, and stands again if the total is revised below it, which can move the fraction forward.
+- A standing guess is used with the declared units, if those are more. Giving the guess that a total already has does nothing. A guess that doesn't stand is kept, and stands again if the total is revised below it, which can move the fraction forward.
 
 **Which time is timed**
 - An empty report or skip isn't progress, and nor is revising, opening or closing a total.
 - Work that's reported or skipped during a pause is counted but not timed, and the working time since the job last advanced is dropped too.
-- The time that a job spends complete or waiting for work is treated as a pause, and the working time since it last advanced is dropped too.
+- The time that a job spends complete or waiting for work is treated as a pause, so units that come then aren't timed, and the working time since it last advanced is dropped too.
 - A stall ends with a report or a skip, even one in a later pause, or with a revision that leaves the job complete or waiting. The `warm_up` that's then owed outlasts any pause, wait for work, completion and reopening that follow.
 - The end of a stall, a reopening, and a report or skip in a pause each start 50 ms of working time in which no report is timed, since its work was probably done in the time that was dropped. A skip doesn't cut those 50 ms short, and waiting for work neither starts them nor uses them up. Outside them, a report is timed from the skip before it, however soon it comes.
 - A time that's earlier than that of the latest progress, pause or resume, or revision of a complete or waiting job, counts as that time.
@@ -43,5 +43,7 @@
 
 **The time left**
 - Between reports, the low end of the range counts down to zero, and the high end stays. "At least" counts down too. Nothing counts down while the job waits for work.
+- A pause isn't a stall, and nor is time spent complete or waiting for work. But if one leaves the last report or skip older than the stall limit, no time is offered until the job advances.
+- A job that has warmed up is offered its time straight after a skip, unless the skip ends a stall or comes in a pause.
 - A waiting job is never offered "at least", even if another of its open totals has a standing guess.
 - A time left that's too long for a Duration (36,000 years) is given as the longest one.
